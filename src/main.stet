@@ -1,0 +1,37 @@
+// Reads the operator's settings, and starts the relay. README.md describes the protocol.
+import cli
+import net
+import tasks
+import server/listener
+import ./relay { Limits, Relay, Sessions }
+import ./talk
+
+type SessionCount = Int where 1 <= it <= 100_000
+
+// Relays two-way byte streams, and keeps them alive while either end drops and returns.
+data Options is cli.Cli {
+  listen: net.Address,                            // where callers connect
+  max_sessions: SessionCount = 4096,              // how many sessions may exist at once
+  max_sessions_per_address: SessionCount = 1024,  // how many of those one address may have opened
+}
+
+// The exit code is 2 for a bad option, and 1 for any other failure.
+fn main() {
+  options = cli.read<Options>("relay")
+  limits = Limits {
+    max_sessions: options.max_sessions,
+    max_sessions_per_address: options.max_sessions_per_address,
+  }
+
+  with Sessions = Relay(limits) {
+    has_listened = listener.serve(
+      options.listen.host,
+      options.listen.port,
+      talk.options,
+      port => Console.line("listening on {options.listen.line_with_port(port)}"),
+      connection => talk.handle_connection(edit connection),
+      talk.send_goodbye,
+    )
+    if not has_listened { tasks.quit(1) }
+  }
+}

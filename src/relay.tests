@@ -1,0 +1,8 @@
+test "one address can't take every session" {
+  var relay = Relay(Limits { max_sessions: 3, max_sessions_per_address: 2 })
+  for _ in 0..2 { _ = relay.open(1) }
+  expect relay.open(1) fails :too_many_sessions
+
+  _ = relay.open(2)
+  expect relay.open(3) fails :too_many_sessions
+}

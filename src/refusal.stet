@@ -1,3 +1,7 @@
 // Why the relay turns a request down. The caller is sent the case's name and is disconnected, and
 // its session stays as it was.
-pub type Refusal = bad_request | too_many_sessions
+pub type Refusal =
+  | bad_request  // It isn't part of the protocol, or not at this point.
+  | too_many_sessions
+  | bad_position  // The stream can't be where the caller says it is.
+  | over_limit    // The bytes go further than the sender may send.

@@ -1,0 +1,94 @@
+// One direction of a pipe: what its sender has sent, and how far its receiver has got.
+must not panic
+
+import ./backlog { Backlog, Position, max_position }
+import ./refusal { Refusal }
+
+pub const max_data_size = 64 << 10
+
+// A part of a stream, as it travels to or from the relay.
+pub type Segment = data(at: Position, bytes: List<u8>)
+
+pub type Stream {
+  backlog: Backlog = Backlog(),
+  pub readonly acked: Size = 0,     // The receiver has confirmed everything before this.
+  pub readonly cursor: Size = 0,    // What the receiver is to be sent next.
+  pub readonly furthest: Size = 0,  // How far the receiver was ever sent, on any connection.
+}
+  claim @acked <= @cursor <= @furthest <= @backlog.end
+  // Exactly the unacknowledged bytes are kept.
+  claim @backlog.start == @acked
+
+pub fn Stream.new() -> Stream { Stream {} }
+
+// Every byte that the sender has contributed, in order.
+pub spec fn Stream.history(self) -> [u8] { @backlog.history }
+
+// How much the relay has taken from the sender.
+pub fn Stream.received(self) -> Size { @backlog.end }
+
+// Takes the sender's bytes, leaving out those that the stream already has.
+pub fn Stream.write(edit self, at: Size, bytes: [u8]) fails Refusal {
+  claim fails == (at > (old self).history().size or at + bytes.size > max_position)
+  claim if fails { identical(self, old self) }
+  claim if succeeds {
+    overlap = min((old self).history().size - at, bytes.size)
+    @history() == (old self).history() + bytes[overlap..]
+  }
+
+  // However a sender cuts up and repeats its text, the stream is always a prefix of that text.
+  claim every text: List<u8> {
+    if (old self).history().is_prefix_of(text) and appears_at(text, bytes, at) {
+      @history().is_prefix_of(text)
+    }
+  }
+
+  if at > @backlog.end { fail :bad_position }
+  if at + bytes.size > max_position { fail :over_limit }
+  if at + bytes.size > @backlog.end { @backlog.append(bytes[@backlog.end - at..]) }
+}
+
+// Returns what the receiver is to be sent next, and moves past it.
+pub fn Stream.next_segment(edit self) -> Segment? {
+  claim @history() == (old self).history() and @acked == old @acked
+  claim @furthest == max(old @furthest, @cursor)
+  claim match result {
+    some(:data(at, bytes)) => at == old @cursor < @cursor and bytes == @history()[at..@cursor]
+    none => @cursor == old @cursor == @received()
+  }
+
+  at = @cursor
+  if at == @received() { return none }
+  @cursor = min(at + max_data_size, @backlog.end)
+  @furthest = max(@furthest, @cursor)
+  :data(at, @backlog.slice(at, @cursor))
+}
+
+// Frees what the receiver has confirmed. A position that it had already passed changes nothing.
+pub fn Stream.acknowledge(edit self, position: Size) fails Refusal {
+  claim fails == (position > old @furthest)
+  claim if fails { identical(self, old self) }
+  claim if succeeds {
+    @acked == max(old @acked, position) and @cursor == max(old @cursor, position)
+  }
+
+  claim @history() == (old self).history() and @furthest == old @furthest
+
+  if position > @furthest { fail :bad_position }
+  if position <= @acked { return }
+  @backlog.drop_before(position)
+  @acked = position
+  @cursor = max(@cursor, position)
+}
+
+// Carries on from where a returning receiver says it got to. It can't have less than it confirmed,
+// or more than it was sent.
+pub fn Stream.resume_from(edit self, position: Size) fails Refusal {
+  claim succeeds == (old @acked <= position <= old @furthest)
+  claim if fails { identical(self, old self) } else { @acked == position == @cursor }
+  claim @history() == (old self).history() and @furthest == old @furthest
+
+  if position < @acked { fail :bad_position }
+  @acknowledge(position)
+  @cursor = position
+}

@@ -1,0 +1,42 @@
+// A stream that has taken `text` from its sender, and sent it all to its receiver.
+fn relayed(text: Str) -> Stream {
+  var stream = Stream()
+  stream.write(0, text)
+  expect stream.next_segment() == :data(0, text.bytes)
+  stream
+}
+
+test "an overlap is trimmed, a repeat is ignored, and a gap is refused" {
+  var stream = relayed("abc")
+  stream.write(1, "bcde")
+  stream.write(0, "ab")
+  expect stream.write(6, "g") fails :bad_position
+  expect stream.next_segment() == :data(3, "de".bytes)
+  expect stream.next_segment() is none
+}
+
+test "a repeat can't rewrite bytes that the stream already has" {
+  var stream = relayed("abc")
+  stream.write(0, "XYZd")
+  stream.resume_from(0)
+  expect stream.next_segment() == :data(0, "abcd".bytes)
+}
+
+test "a receiver may resume anywhere from what it confirmed to what it was sent" {
+  var stream = relayed("abcd")
+  stream.write(4, "ef")
+  stream.acknowledge(2)
+  expect stream.resume_from(each(0, 1, 5, 6, 7, max_position)) fails :bad_position
+
+  position = each(2, 3, 4)
+  stream.resume_from(position)
+  expect stream.next_segment() == :data(position, "abcdef".bytes[position..])
+}
+
+test "bytes that reach a receiver late, on its old connection, still count" {
+  var stream = relayed("abcd")
+  stream.resume_from(1)
+  stream.acknowledge(3)
+  stream.acknowledge(2)
+  expect stream.next_segment() == :data(3, "d".bytes)
+}

@@ -2,6 +2,9 @@
 // its session stays as it was.
 pub type Refusal =
   | bad_request  // It isn't part of the protocol, or not at this point.
+  | busy         // There's no room for another connection.
   | too_many_sessions
+  | unknown_token
+  | replaced      // A newer connection has taken this end over.
   | bad_position  // The stream can't be where the caller says it is.
   | over_limit    // The bytes go further than the sender may send.

@@ -3,18 +3,36 @@
 // These methods edit the state in place, so a panic in one would end every session.
 must only panic explicitly
 
+import tasks
 import ./refusal { Refusal }
-import ./session { Session }
+import ./session { ConnectionNumber, Seat, Session }
 import ./token { SessionId, Token }
 
-pub shared port Sessions = Relay { open }
+const session_changed = tasks.Notify.new()
+
+pub shared port Sessions = Relay { number_connection, open, join, resume, is_seated }
 
 pub data Limits { max_sessions: Size, max_sessions_per_address: Size }
 
-pub type Relay { limits: Limits, sessions: Map<SessionId, Session> = Map(), opened_count: Int = 0 }
+pub type Relay {
+  limits: Limits,
+  sessions: Map<SessionId, Session> = Map(),
+  opened_count: Int = 0,
+  connection_count: Int = 0,
+}
   claim @sessions.size <= @limits.max_sessions
 
 pub fn Relay.new(limits: Limits) -> Relay { Relay { limits } }
+
+// What a connection waits on, to hear of any change to its session.
+pub fn changes_to(id: SessionId) -> tasks.Notify { session_changed.derive(Int(id)) }
+
+pub fn Relay.number_connection(edit self) -> ConnectionNumber {
+  claim result == @connection_count > old @connection_count
+
+  @connection_count += 1
+  @connection_count
+}
 
 // Starts a session. Returns the caller's token, and an invitation for the other end.
 pub fn Relay.open(edit self, source: u64) -> (Token, Token) fails Refusal {
@@ -29,4 +47,31 @@ pub fn Relay.open(edit self, source: u64) -> (Token, Token) fails Refusal {
   invitation = Token.random(id)
   @sessions[id] = Session(source, token, invitation)
   (token, invitation)
+}
+
+// Trades an invitation for the second end's token.
+pub fn Relay.join(edit self, invitation: Token) -> Token fails Refusal {
+  edit session = @sessions.get(invitation.session) else fail :unknown_token
+  token = Token.random(invitation.session)
+  session.join(invitation, token)
+  token
+}
+
+// Seats a connection, and returns how much of its own stream the relay already has.
+pub fn Relay.resume(
+  edit self,
+  token: Token,
+  position: Size,
+  connection: ConnectionNumber,
+) -> (Seat, Size) fails Refusal {
+  claim if fails { identical(self, old self) }
+
+  edit session = @sessions.get(token.session) else fail :unknown_token
+  seat = session.resume(token, position, connection)
+  changes_to(seat.session).wake_all()
+  (seat, session.received_from(seat.side))
+}
+
+pub fn Relay.is_seated(self, seat: Seat) -> Bool {
+  @sessions.get(seat.session) is some(session) and session.is_held_by(seat)
 }

@@ -1,12 +1,85 @@
-// One pipe, and the two ends that may use it.
-import ./token { Token }
+// One pipe: its two ends, and which connection speaks for each.
+must not panic
+
+import ./refusal { Refusal }
+import ./stream { Stream }
+import ./token { SessionId, Token }
+
+pub type Side = opener | joiner
+
+pub table Side.other(self) -> Side {
+  :opener => :joiner
+  :joiner => :opener
+}
+
+// Connections are numbered as they arrive, so a newer one has a higher number.
+pub type ConnectionNumber = Int
+
+// A connection's place in a session. It's good until a newer connection resumes the same end.
+pub data Seat { session: SessionId, side: Side, connection: ConnectionNumber }
+
+type End {
+  token: Token? = none,
+  holder: ConnectionNumber? = none,  // The newest connection that has resumed this end.
+  outgoing: Stream = Stream(),
+}
 
 pub type Session {
   pub readonly source: u64,  // The address that opened it, whose quota it counts against.
-  token: Token,
   invitation: Token,
+  ends: [End; 2],
 }
 
 pub fn Session.new(source: u64, take token: Token, take invitation: Token) -> Session {
-  Session { source, token, invitation }
+  Session { source, invitation, ends: [End { token }, End {}] }
 }
+
+fn Session.end(self, side: Side) -> edit End { @ends[Int(side)] }
+
+pub fn Session.is_held_by(self, seat: Seat) -> Bool { @end(seat.side).holder == seat.connection }
+
+// Gives the second end its token. The answer may be lost on the way, so an invitation works until
+// that end first resumes, and only the latest token counts.
+pub fn Session.join(edit self, invitation: Token, take token: Token) fails Refusal {
+  claim succeeds == (@invitation.matches(invitation) and (old self).end(:joiner).holder is none)
+  claim if fails { identical(self, old self) }
+
+  if not @invitation.matches(invitation) or @end(:joiner).holder is not none { fail :unknown_token }
+  @end(:joiner).token = token
+}
+
+fn End.accepts(self, token: Token) -> Bool { @token is some(own) and own.matches(token) }
+
+fn Session.side_for(self, token: Token) -> Side? {
+  if @end(:opener).accepts(token) { return :opener }
+  if @end(:joiner).accepts(token) { :joiner } else { none }
+}
+
+// Hands an end to `connection`, whose caller has received everything before `position`.
+pub fn Session.resume(edit self, token: Token, position: Size, connection: ConnectionNumber) -> Seat
+    fails Refusal {
+  // A refusal does no harm. In particular, it doesn't unseat the connection that's in place.
+  claim if fails { identical(self, old self) }
+  claim if succeeds {
+    before = (old self).end(result.side)
+    before.accepts(token)
+      and (before.holder is none or before.holder is some(was) and was < connection)
+  }
+
+  claim if succeeds {
+    result.connection == connection and @end(result.side).holder == connection
+  }
+
+  claim if succeeds { @end(result.side.other()).outgoing.cursor == position }
+
+  side = @side_for(token) else fail :unknown_token
+
+  // A resume that was held up on an old connection mustn't unseat the caller's newer one.
+  if @end(side).holder is some(holder) and holder >= connection { fail :replaced }
+  @end(side.other()).outgoing.resume_from(position)
+  @end(side).holder = connection
+  Seat { session: token.session, side, connection }
+}
+
+// How much of this end's own stream the relay has.
+pub fn Session.received_from(self, side: Side) -> Size { @end(side).outgoing.received() }

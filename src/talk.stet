@@ -3,9 +3,9 @@ import net
 import tasks
 import server/listener
 import ./refusal { Refusal }
-import ./relay { Sessions }
-
-const max_line_size = 128
+import ./relay { Sessions, changes_to }
+import ./session { Seat }
+import ./wire { max_line_size }
 
 pub const options: listener.Options = listener.Options {
   shutdown_timeout: 4s,
@@ -14,21 +14,49 @@ pub const options: listener.Options = listener.Options {
 }
 
 pub fn handle_connection(edit connection: listener.Connection) {
-  greet(edit connection) catch Refusal(refusal) { connection.send("error {refusal.name}\n") }
+  converse(edit connection) catch Refusal(refusal) { connection.send(wire.encode(:error(refusal))) }
 }
 
-fn greet(edit connection: listener.Connection) {
+fn converse(edit connection: listener.Connection) {
+  seat = greet(edit connection)
+  read_messages(edit connection, seat)
+}
+
+// Hands out tokens until the caller resumes an end.
+fn greet(edit connection: listener.Connection) -> Seat {
+  number = Sessions.number_connection()
+  loop {
+    connection.mark_idle()
+    match wire.parse_greeting(connection.read_line(max_line_size)) {
+      :open => {
+        (token, invitation) = Sessions.open(connection.source())
+        connection.send(wire.encode(:opened(token, invitation)))
+      }
+      :join(invitation) => connection.send(wire.encode(:joined(Sessions.join(invitation))))
+      :resume(token, position) => {
+        (seat, received) = Sessions.resume(token, position, number)
+        connection.send(wire.encode(:resumed(received)))
+        return seat
+      }
+    }
+  }
+}
+
+fn read_messages(edit connection: listener.Connection, seat: Seat) {
   connection.mark_idle()
-  if connection.read_line(max_line_size) != "open" { fail Refusal.bad_request }
-  (token, invitation) = Sessions.open(connection.source())
-  connection.send("opened {token.encode()} {invitation.encode()}\n")
+  _ = connection.read_line_or(
+    max_line_size,
+    changes_to(seat.session),
+    () => not Sessions.is_seated(seat),
+  ) else fail Refusal.replaced
+  fail Refusal.bad_request
 }
 
 // The listener calls this whenever a connection ends, unless handle_connection returned normally.
 pub fn send_goodbye(socket: net.Conn, reason: listener.EndReason) {
   match reason {
-    :full => _ = Net.write(socket, "error busy\n")
-    :too_long => _ = Net.write(socket, "error bad_request\n")
+    :full => _ = Net.write(socket, wire.encode(:error(:busy)))
+    :too_long => _ = Net.write(socket, wire.encode(:error(:bad_request)))
     :draining | :idle | :stopped(_) | :closed | :aborted => {}
   }
 }

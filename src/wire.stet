@@ -1,0 +1,40 @@
+// The protocol's lines, as README.md describes them.
+import ./refusal { Refusal }
+import ./token { Token }
+
+pub const max_line_size = 128
+
+// What a caller may say until it has resumed an end.
+pub type Greeting = open | join(invitation: Token) | resume(token: Token, position: Size)
+
+pub type Reply =
+  | opened(token: Token, invitation: Token)
+  | joined(Token)
+  | resumed(received: Size)
+  | error(Refusal)
+
+pub fn parse_greeting(line: [u8]) -> Greeting fails Refusal {
+  match line.utf8_lossy().words().list() {
+    ["open"] => :open
+    ["join", invitation] => :join(parse_token(invitation))
+    ["resume", token, position] => :resume(parse_token(token), parse_number(position))
+    else => fail :bad_request
+  }
+}
+
+fn parse_token(word: Str) -> Token fails Refusal { Token.parse(word) else fail :unknown_token }
+
+fn parse_number(word: Str) -> Size fails Refusal {
+  Size.of(word.parse_digits(10) else fail :bad_request) else fail :bad_request
+}
+
+pub fn encode(reply: Reply) -> List<u8> {
+  match reply {
+    :opened(token, invitation) => line("opened {token.encode()} {invitation.encode()}")
+    :joined(token) => line("joined {token.encode()}")
+    :resumed(received) => line("resumed {received}")
+    :error(refusal) => line("error {refusal.name}")
+  }
+}
+
+fn line(text: Str) -> List<u8> { concat([text, "\n"]) }

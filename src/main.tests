@@ -1,5 +1,5 @@
 // These tests run the real main on a simulated network and clock.
-import server/scenarios { write_bytes }
+import server/scenarios { checkpoint, close, send_sigterm, wait, write_bytes }
 
 with scenarios
 
@@ -11,6 +11,8 @@ fn with_relay(flags: [Str], scenario: fn()) {
 fn send(connection: Str, text: Str) -> Text {
   write_bytes(connection, text, 1s).bytes().utf8_lossy()
 }
+
+fn receive(connection: Str) -> Text { send(connection, "") }
 
 // Expects that the relay answers `text` with nothing but this error, and hangs up.
 fn expect_error(connection: Str, text: Str, reason: Str) {
@@ -97,5 +99,116 @@ test "a newer connection takes over, and a late resume on an older one doesn't" 
     expect_error("ann", "", "replaced")
     expect_error("delayed", " 0\n", "replaced")
     expect not write_bytes("newest", "", 1s).is_closed()
+  })
+}
+
+test "bytes flow both ways, and are acknowledged by position" {
+  with_relay([], () => {
+    _ = connect_pair()
+    expect send("ann", "data 0 5\nhello") == "ack 5\n"
+    expect receive("bob") == "data 0 5\nhello"
+    expect send("bob", "ack 5\ndata 0 3\n\0\r\n") == "ack 3\n"
+    expect receive("ann") == "data 0 3\n\0\r\n"
+  })
+}
+
+test "a returning receiver is sent just what it missed" {
+  with_relay([], () => {
+    tokens = connect_pair()
+    _ = send("ann", "data 0 5\nhello")
+    close("bob")
+    _ = send("ann", "data 5 6\n world")
+    expect send("bob", "resume {tokens.bob} 3\n") == "resumed 0\ndata 3 8\nlo world"
+  })
+}
+
+test "a sender that drops in the middle of its data is told where to carry on" {
+  with_relay([], () => {
+    tokens = connect_pair()
+    _ = send("ann", "data 0 3\nabcdata 3 3\nd")
+    close("ann")
+    expect send("ann", "resume {tokens.ann} 0\n") == "resumed 3\n"
+    expect send("ann", "data 1 5\nbcdef") == "ack 6\n"
+    expect receive("bob") == "data 0 3\nabcdata 3 3\ndef"
+  })
+}
+
+test "a resume from an impossible position leaves the session and its connections alone" {
+  with_relay([], () => {
+    tokens = connect_pair()
+    _ = send("ann", "data 0 5\nhello")
+    _ = send("bob", "ack 2\n")
+    expect_error("confused", "resume {tokens.bob} {each(1, 6, 1 << 56)}\n", "bad_position")
+
+    _ = send("ann", "data 5 1\n!")
+    expect receive("bob") == "data 5 1\n!"
+    expect send("bob-2", "resume {tokens.bob} 2\n") == "resumed 0\ndata 2 4\nllo!"
+  })
+}
+
+test "data that an older connection finishes after a takeover is refused" {
+  with_relay([], () => {
+    tokens = connect_pair()
+    expect send("ann", "data 0 3\nol") == ""
+    _ = send("ann-2", "resume {tokens.ann} 0\n")
+    expect_error("ann", "d", "replaced")
+    _ = send("ann-2", "data 0 3\nnew")
+    expect receive("bob") == "data 0 3\nnew"
+  })
+}
+
+test "when a takeover races with the older connection's data, its answer is final" {
+  with_relay([], () => {
+    tokens = connect_pair()
+    _ = receive("ann-2")
+    (_, answer) = simulate(
+      only: [],
+      () => tasks.all(
+        () => send("ann", "data 0 3\nold"),
+        () => send("ann-2", "resume {tokens.ann} 0\n"),
+      ),
+    )
+    expect receive("bob") == if answer.starts_with("resumed 3") { "data 0 3\nold" } else { "" }
+  })
+}
+
+const bad_messages: [(Str, Str)] = [
+  ("data 1 1\nx", "bad_position"),
+  ("ack 1\n", "bad_position"),
+  ("data 0 65537\n", "bad_request"),
+  ("ack -1\n", "bad_request"),
+  ("ack 18446744073709551615\n", "bad_request"),
+  ("open\n", "bad_request"),
+]
+
+test "a bad message ends the connection, but not the session" {
+  with_relay([], () => {
+    tokens = connect_pair()
+    (message, reason) = each(bad_messages)
+    expect_error("ann", message, reason)
+    expect send("ann-2", "resume {tokens.ann} 0\ndata 0 2\nok").starts_with("resumed 0")
+    expect receive("bob") == "data 0 2\nok"
+  })
+}
+
+test "a silent connection is dropped after a minute, and a ping keeps one alive" {
+  with_relay([], () => {
+    _ = connect_pair()
+    for _ in 0..3 {
+      wait(25s)
+      expect send("ann", "ping\n") == "ack 0\n"
+    }
+
+    expect write_bytes("bob", "", 1s).is_closed()
+  })
+}
+
+test "a shutdown doesn't wait for idle callers" {
+  with_relay([], () => {
+    _ = connect_pair()
+    since = checkpoint()
+    send_sigterm()
+    expect since.exit_codes() == [0]
+    expect checkpoint().at - since.at < 1000
   })
 }

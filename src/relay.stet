@@ -7,10 +7,19 @@ import tasks
 import ./refusal { Refusal }
 import ./session { ConnectionNumber, Seat, Session }
 import ./token { SessionId, Token }
+import ./wire { Message, Reply }
 
 const session_changed = tasks.Notify.new()
 
-pub shared port Sessions = Relay { number_connection, open, join, resume, is_seated }
+pub shared port Sessions = Relay {
+  number_connection,
+  open,
+  join,
+  resume,
+  is_seated,
+  handle,
+  next_replies,
+}
 
 pub data Limits { max_sessions: Size, max_sessions_per_address: Size }
 
@@ -74,4 +83,20 @@ pub fn Relay.resume(
 
 pub fn Relay.is_seated(self, seat: Seat) -> Bool {
   @sessions.get(seat.session) is some(session) and session.is_held_by(seat)
+}
+
+pub fn Relay.handle(edit self, seat: Seat, message: Message) fails Refusal {
+  claim if not (old self).is_seated(seat) { fails }
+  claim if fails { identical(self, old self) }
+
+  edit session = @sessions.get(seat.session) else fail :unknown_token
+  session.handle(seat, message)
+  changes_to(seat.session).wake_all()
+}
+
+// Returns none if there's nothing to send.
+pub fn Relay.next_replies(edit self, seat: Seat) -> List<Reply>? {
+  edit session = @sessions.get(seat.session) else return none
+  replies = session.next_replies(seat)
+  if replies.is_empty() { none } else { replies }
 }

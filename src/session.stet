@@ -4,6 +4,7 @@ must not panic
 import ./refusal { Refusal }
 import ./stream { Stream }
 import ./token { SessionId, Token }
+import ./wire { Message, Reply }
 
 pub type Side = opener | joiner
 
@@ -22,6 +23,7 @@ type End {
   token: Token? = none,
   holder: ConnectionNumber? = none,  // The newest connection that has resumed this end.
   outgoing: Stream = Stream(),
+  is_owed_ack: Bool = false,
 }
 
 pub type Session {
@@ -78,8 +80,46 @@ pub fn Session.resume(edit self, token: Token, position: Size, connection: Conne
   if @end(side).holder is some(holder) and holder >= connection { fail :replaced }
   @end(side.other()).outgoing.resume_from(position)
   @end(side).holder = connection
+  @end(side).is_owed_ack = false  // The answer to a resume says as much.
   Seat { session: token.session, side, connection }
 }
 
 // How much of this end's own stream the relay has.
 pub fn Session.received_from(self, side: Side) -> Size { @end(side).outgoing.received() }
+
+pub fn Session.handle(edit self, seat: Seat, message: Message) fails Refusal {
+  // A connection that has been replaced can change nothing.
+  claim if (old self).end(seat.side).holder != seat.connection { fails }
+  claim if fails { identical(self, old self) }
+
+  if not @is_held_by(seat) { fail :replaced }
+  match message {
+    :segment(:data(at, bytes)) => {
+      @end(seat.side).outgoing.write(at, bytes)
+      @end(seat.side).is_owed_ack = true
+    }
+    :ack(position) => @end(seat.side.other()).outgoing.acknowledge(position)
+    :ping => @end(seat.side).is_owed_ack = true
+  }
+}
+
+// Returns what a connection is to be sent next. It's worked out from the state and never queued,
+// so a caller that doesn't read costs no more memory.
+pub fn Session.next_replies(edit self, seat: Seat) -> List<Reply> {
+  // Nor can it take anything that's meant for its successor.
+  claim if (old self).end(seat.side).holder != seat.connection {
+    result.is_empty() and identical(self, old self)
+  }
+
+  if not @is_held_by(seat) { return [] }
+  var replies = List<Reply>()
+  if replace(edit @end(seat.side).is_owed_ack, false) {
+    replies.push(:ack(@received_from(seat.side)))
+  }
+
+  if @end(seat.side.other()).outgoing.next_segment() is some(segment) {
+    replies.push(:segment(segment))
+  }
+
+  replies
+}

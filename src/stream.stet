@@ -1,13 +1,13 @@
 // One direction of a pipe: what its sender has sent, and how far its receiver has got.
 must not panic
 
-import ./backlog { Backlog, Position, max_position }
+import ./backlog { Backlog, max_position }
 import ./refusal { Refusal }
 
 pub const max_data_size = 64 << 10
 
 // A part of a stream, as it travels to or from the relay.
-pub type Segment = data(at: Position, bytes: List<u8>)
+pub type Segment = data(at: Size, bytes: List<u8>)
 
 pub type Stream {
   backlog: Backlog = Backlog(),

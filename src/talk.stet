@@ -5,12 +5,14 @@ import server/listener
 import ./refusal { Refusal }
 import ./relay { Sessions, changes_to }
 import ./session { Seat }
+import ./stream { max_data_size }
 import ./wire { max_line_size }
 
 pub const options: listener.Options = listener.Options {
   shutdown_timeout: 4s,
   limits: tasks.Limits { cpu: :per_slice(10s), memory: 2 << 20 },
   files_per_connection: 0,
+  memory_per_connection: 5 * max_data_size,  // A segment in each direction, and their buffers.
 }
 
 pub fn handle_connection(edit connection: listener.Connection) {
@@ -19,7 +21,11 @@ pub fn handle_connection(edit connection: listener.Connection) {
 
 fn converse(edit connection: listener.Connection) {
   seat = greet(edit connection)
-  read_messages(edit connection, seat)
+  connection.flush()
+
+  // Writing has a task of its own, so that a stalled download doesn't hold up an upload.
+  socket = connection.socket
+  tasks.cancel_when(() => read_messages(edit connection, seat), () => write_replies(socket, seat))
 }
 
 // Hands out tokens until the caller resumes an end.
@@ -43,13 +49,22 @@ fn greet(edit connection: listener.Connection) -> Seat {
 }
 
 fn read_messages(edit connection: listener.Connection, seat: Seat) {
-  connection.mark_idle()
-  _ = connection.read_line_or(
-    max_line_size,
-    changes_to(seat.session),
-    () => not Sessions.is_seated(seat),
-  ) else fail Refusal.replaced
-  fail Refusal.bad_request
+  loop {
+    connection.mark_idle()
+    line = connection.read_line_or(
+      max_line_size,
+      changes_to(seat.session),
+      () => not Sessions.is_seated(seat),
+    ) else fail Refusal.replaced
+    Sessions.handle(seat, wire.parse_message(line, size => connection.read_exact(size)))
+  }
+}
+
+fn write_replies(socket: net.Conn, seat: Seat) {
+  while changes_to(seat.session).wait_for_item(() => Sessions.next_replies(seat)) is :ok(replies) {
+    (outcome, _) = net.write_counted(socket, replies.flat_map(wire.encode), options.write_timeout)
+    if outcome is not :sent { return }
+  }
 }
 
 // The listener calls this whenever a connection ends, unless handle_connection returned normally.

@@ -1,5 +1,6 @@
 // The protocol's lines, as README.md describes them.
 import ./refusal { Refusal }
+import ./stream { Segment, max_data_size }
 import ./token { Token }
 
 pub const max_line_size = 128
@@ -7,10 +8,15 @@ pub const max_line_size = 128
 // What a caller may say until it has resumed an end.
 pub type Greeting = open | join(invitation: Token) | resume(token: Token, position: Size)
 
+// What it may say after that.
+pub type Message = segment(Segment) | ack(position: Size) | ping
+
 pub type Reply =
   | opened(token: Token, invitation: Token)
   | joined(Token)
   | resumed(received: Size)
+  | segment(Segment)
+  | ack(received: Size)
   | error(Refusal)
 
 pub fn parse_greeting(line: [u8]) -> Greeting fails Refusal {
@@ -22,10 +28,27 @@ pub fn parse_greeting(line: [u8]) -> Greeting fails Refusal {
   }
 }
 
+// `read_bytes` fetches the bytes that follow a `data` line.
+pub fn parse_message<E>(line: [u8], read_bytes: fn(Size) -> List<u8> fails E) -> Message
+    fails Refusal | E {
+  match line.utf8_lossy().words().list() {
+    ["data", at, size] => :segment(:data(parse_number(at), read_bytes(parse_data_size(size))))
+    ["ack", position] => :ack(parse_number(position))
+    ["ping"] => :ping
+    else => fail Refusal.bad_request
+  }
+}
+
 fn parse_token(word: Str) -> Token fails Refusal { Token.parse(word) else fail :unknown_token }
 
 fn parse_number(word: Str) -> Size fails Refusal {
   Size.of(word.parse_digits(10) else fail :bad_request) else fail :bad_request
+}
+
+fn parse_data_size(word: Str) -> Size fails Refusal {
+  size = parse_number(word)
+  if size > max_data_size { fail :bad_request }
+  size
 }
 
 pub fn encode(reply: Reply) -> List<u8> {
@@ -33,6 +56,8 @@ pub fn encode(reply: Reply) -> List<u8> {
     :opened(token, invitation) => line("opened {token.encode()} {invitation.encode()}")
     :joined(token) => line("joined {token.encode()}")
     :resumed(received) => line("resumed {received}")
+    :segment(:data(at, bytes)) => line("data {at} {bytes.size}") + bytes
+    :ack(received) => line("ack {received}")
     :error(refusal) => line("error {refusal.name}")
   }
 }

@@ -172,8 +172,45 @@ test "when a takeover races with the older connection's data, its answer is fina
   })
 }
 
+test "one direction stays open after the other has ended, and a full close frees the session" {
+  with_relay(["--max-sessions", "1"], () => {
+    tokens = connect_pair()
+    _ = send("ann", "data 0 2\nhiend 2\n")
+    expect receive("bob") == "data 0 2\nhiend 2\n"
+    _ = send("bob", "ack 3\ndata 0 3\nheyend 3\n")
+    expect receive("ann") == "data 0 3\nheyend 3\n"
+    expect send("ann", "ack 4\n") == "done\n"
+    expect receive("bob") == "done\n"
+
+    for name in ["ann", "bob"] { expect write_bytes(name, "bye\n", 1s).is_closed() }
+    expect_error("late", "resume {tokens.ann} 4\n", "unknown_token")
+    _ = open("next")
+  })
+}
+
+test "a close finishes even if both ends drop at each step of it" {
+  with_relay([], () => {
+    tokens = connect_pair()
+    _ = send("ann", "data 0 2\nhiend 2\n")
+    close("ann")
+    close("bob")
+    expect send("bob", "resume {tokens.bob} 2\n") == "resumed 0\nend 2\n"
+    _ = send("bob", "end 0\n")
+    close("bob")
+    expect send("ann", "resume {tokens.ann} 0\n") == "resumed 3\nend 0\n"
+    close("ann")
+    expect send("ann", "resume {tokens.ann} 1\n") == "resumed 3\n"
+    expect send("bob", "resume {tokens.bob} 3\n") == "resumed 1\ndone\n"
+    _ = send("bob", "bye\n")
+    close("ann")
+    expect send("ann", "resume {tokens.ann} 1\n") == "resumed 3\ndone\n"
+  })
+}
+
 const bad_messages: [(Str, Str)] = [
   ("data 1 1\nx", "bad_position"),
+  ("end 1\n", "bad_position"),
+  ("bye\n", "not_done"),
   ("ack 1\n", "bad_position"),
   ("data 0 65537\n", "bad_request"),
   ("ack -1\n", "bad_request"),

@@ -8,3 +8,4 @@ pub type Refusal =
   | replaced      // A newer connection has taken this end over.
   | bad_position  // The stream can't be where the caller says it is.
   | over_limit    // The bytes go further than the sender may send.
+  | not_done      // A caller may only say `bye` once both streams have been delivered.

@@ -91,6 +91,7 @@ pub fn Relay.handle(edit self, seat: Seat, message: Message) fails Refusal {
 
   edit session = @sessions.get(seat.session) else fail :unknown_token
   session.handle(seat, message)
+  if session.is_over() { @sessions.swap_remove(seat.session) }
   changes_to(seat.session).wake_all()
 }
 

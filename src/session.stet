@@ -2,7 +2,7 @@
 must not panic
 
 import ./refusal { Refusal }
-import ./stream { Stream }
+import ./stream { Segment, Stream }
 import ./token { SessionId, Token }
 import ./wire { Message, Reply }
 
@@ -24,6 +24,8 @@ type End {
   holder: ConnectionNumber? = none,  // The newest connection that has resumed this end.
   outgoing: Stream = Stream(),
   is_owed_ack: Bool = false,
+  was_sent_done: Bool = false,  // On its current connection.
+  has_said_bye: Bool = false,
 }
 
 pub type Session {
@@ -31,6 +33,11 @@ pub type Session {
   invitation: Token,
   ends: [End; 2],
 }
+  claim every end in @ends {
+    if end.has_said_bye {
+      every each in @ends { each.outgoing.is_delivered() }
+    }
+  }
 
 pub fn Session.new(source: u64, take token: Token, take invitation: Token) -> Session {
   Session { source, invitation, ends: [End { token }, End {}] }
@@ -81,11 +88,24 @@ pub fn Session.resume(edit self, token: Token, position: Size, connection: Conne
   @end(side.other()).outgoing.resume_from(position)
   @end(side).holder = connection
   @end(side).is_owed_ack = false  // The answer to a resume says as much.
+  @end(side).was_sent_done = false
   Seat { session: token.session, side, connection }
 }
 
 // How much of this end's own stream the relay has.
 pub fn Session.received_from(self, side: Side) -> Size { @end(side).outgoing.received() }
+
+// Whether each end has confirmed all of the other's stream.
+pub fn Session.is_done(self) -> Bool {
+  @end(:opener).outgoing.is_delivered() and @end(:joiner).outgoing.is_delivered()
+}
+
+// Whether both ends know that it's done. Until then, one may come back to ask.
+pub fn Session.is_over(self) -> Bool {
+  claim if result { @is_done() }
+
+  @end(:opener).has_said_bye and @end(:joiner).has_said_bye
+}
 
 pub fn Session.handle(edit self, seat: Seat, message: Message) fails Refusal {
   // A connection that has been replaced can change nothing.
@@ -94,13 +114,21 @@ pub fn Session.handle(edit self, seat: Seat, message: Message) fails Refusal {
 
   if not @is_held_by(seat) { fail :replaced }
   match message {
-    :segment(:data(at, bytes)) => {
-      @end(seat.side).outgoing.write(at, bytes)
-      @end(seat.side).is_owed_ack = true
-    }
+    :segment(segment) => @end(seat.side).write(segment)
     :ack(position) => @end(seat.side.other()).outgoing.acknowledge(position)
     :ping => @end(seat.side).is_owed_ack = true
+    :bye if @is_done() => @end(seat.side).has_said_bye = true
+    :bye => fail :not_done
   }
+}
+
+fn End.write(edit self, segment: Segment) fails Refusal {
+  match segment {
+    :data(at, bytes) => @outgoing.write(at, bytes)
+    :end(at) => @outgoing.write_end(at)
+  }
+
+  @is_owed_ack = true
 }
 
 // Returns what a connection is to be sent next. It's worked out from the state and never queued,
@@ -121,5 +149,6 @@ pub fn Session.next_replies(edit self, seat: Seat) -> List<Reply> {
     replies.push(:segment(segment))
   }
 
+  if @is_done() and not replace(edit @end(seat.side).was_sent_done, true) { replies.push(:done) }
   replies
 }

@@ -1,4 +1,7 @@
 // One direction of a pipe: what its sender has sent, and how far its receiver has got.
+//
+// The end marker takes up one position after the last byte, as TCP's FIN does. So it's acknowledged
+// and replayed by the same rules as the bytes are.
 must not panic
 
 import ./backlog { Backlog, max_position }
@@ -7,17 +10,26 @@ import ./refusal { Refusal }
 pub const max_data_size = 64 << 10
 
 // A part of a stream, as it travels to or from the relay.
-pub type Segment = data(at: Size, bytes: List<u8>)
+pub type Segment = data(at: Size, bytes: List<u8>) | end(at: Size)
 
 pub type Stream {
   backlog: Backlog = Backlog(),
+  pub readonly is_ended: Bool = false,
   pub readonly acked: Size = 0,     // The receiver has confirmed everything before this.
   pub readonly cursor: Size = 0,    // What the receiver is to be sent next.
   pub readonly furthest: Size = 0,  // How far the receiver was ever sent, on any connection.
 }
-  claim @acked <= @cursor <= @furthest <= @backlog.end
+  claim @acked <= @cursor <= @furthest <= @backlog.end + if @is_ended { 1 } else { 0 }
   // Exactly the unacknowledged bytes are kept.
-  claim @backlog.start == @acked
+  claim @backlog.start == min(@acked, @backlog.end)
+
+  // Bytes are never rewritten, nothing follows the end marker, and no confirmation is forgotten.
+  claim every method {
+    (old self).history().is_prefix_of(@history()) and @acked >= old @acked
+  }
+  claim every method {
+    if old @is_ended { @is_ended and @history() == (old self).history() }
+  }
 
 pub fn Stream.new() -> Stream { Stream {} }
 
@@ -25,14 +37,24 @@ pub fn Stream.new() -> Stream { Stream {} }
 pub spec fn Stream.history(self) -> [u8] { @backlog.history }
 
 // How much the relay has taken from the sender.
-pub fn Stream.received(self) -> Size { @backlog.end }
+pub fn Stream.received(self) -> Size {
+  @backlog.end + if @is_ended { 1 } else { 0 }
+}
+
+// Whether the receiver has confirmed every byte, and the end marker.
+pub fn Stream.is_delivered(self) -> Bool {
+  claim result == (@is_ended and @acked == @history().size + 1)
+
+  @acked > @backlog.end
+}
 
 // Takes the sender's bytes, leaving out those that the stream already has.
 pub fn Stream.write(edit self, at: Size, bytes: [u8]) fails Refusal {
-  claim fails == (at > (old self).history().size or at + bytes.size > max_position)
+  spec size = (old self).history().size
+  claim fails == (at > size or at + bytes.size > if @is_ended { size } else { max_position })
   claim if fails { identical(self, old self) }
   claim if succeeds {
-    overlap = min((old self).history().size - at, bytes.size)
+    overlap = min(size - at, bytes.size)
     @history() == (old self).history() + bytes[overlap..]
   }
 
@@ -43,9 +65,19 @@ pub fn Stream.write(edit self, at: Size, bytes: [u8]) fails Refusal {
     }
   }
 
-  if at > @backlog.end { fail :bad_position }
+  if at > @backlog.end or (@is_ended and at + bytes.size > @backlog.end) { fail :bad_position }
   if at + bytes.size > max_position { fail :over_limit }
   if at + bytes.size > @backlog.end { @backlog.append(bytes[@backlog.end - at..]) }
+}
+
+// Takes the sender's end marker, which has to come right after its last byte. It may be repeated.
+pub fn Stream.write_end(edit self, at: Size) fails Refusal {
+  claim succeeds == (at == @history().size)
+  claim if fails { identical(self, old self) } else { @is_ended }
+  claim @history() == (old self).history()
+
+  if at != @backlog.end { fail :bad_position }
+  @is_ended = true
 }
 
 // Returns what the receiver is to be sent next, and moves past it.
@@ -54,14 +86,16 @@ pub fn Stream.next_segment(edit self) -> Segment? {
   claim @furthest == max(old @furthest, @cursor)
   claim match result {
     some(:data(at, bytes)) => at == old @cursor < @cursor and bytes == @history()[at..@cursor]
+    some(:end(at)) => @is_ended and at == old @cursor == @history().size and @cursor == at + 1
     none => @cursor == old @cursor == @received()
   }
 
   at = @cursor
   if at == @received() { return none }
-  @cursor = min(at + max_data_size, @backlog.end)
+  is_at_marker = at == @backlog.end
+  @cursor = if is_at_marker { at + 1 } else { min(at + max_data_size, @backlog.end) }
   @furthest = max(@furthest, @cursor)
-  :data(at, @backlog.slice(at, @cursor))
+  if is_at_marker { :end(at) } else { :data(at, @backlog.slice(at, @cursor)) }
 }
 
 // Frees what the receiver has confirmed. A position that it had already passed changes nothing.
@@ -76,7 +110,7 @@ pub fn Stream.acknowledge(edit self, position: Size) fails Refusal {
 
   if position > @furthest { fail :bad_position }
   if position <= @acked { return }
-  @backlog.drop_before(position)
+  @backlog.drop_before(min(position, @backlog.end))
   @acked = position
   @cursor = max(@cursor, position)
 }

@@ -40,3 +40,29 @@ test "bytes that reach a receiver late, on its old connection, still count" {
   stream.acknowledge(2)
   expect stream.next_segment() == :data(3, "d".bytes)
 }
+
+test "the end marker comes last, and is replayed until it's confirmed" {
+  var stream = relayed("abc")
+  expect stream.write_end(each(2, 4)) fails :bad_position
+  stream.write_end(3)
+  expect stream.resume_from(4) fails :bad_position
+
+  for _ in 0..2 {
+    stream.resume_from(2)
+    expect stream.next_segment() == :data(2, "c".bytes)
+    expect stream.next_segment() == :end(3)
+    expect stream.next_segment() is none and not stream.is_delivered()
+  }
+
+  stream.resume_from(4)
+  expect stream.next_segment() is none and stream.is_delivered()
+}
+
+test "a sender may repeat itself after its end marker, but can't add to it" {
+  var stream = relayed("abc")
+  stream.write_end(3)
+  stream.write(1, "bc")
+  stream.write_end(3)
+  expect stream.write(each(2, 3, 4), "cd") fails :bad_position
+  expect stream.received() == 4
+}

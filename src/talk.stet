@@ -56,7 +56,9 @@ fn read_messages(edit connection: listener.Connection, seat: Seat) {
       changes_to(seat.session),
       () => not Sessions.is_seated(seat),
     ) else fail Refusal.replaced
-    Sessions.handle(seat, wire.parse_message(line, size => connection.read_exact(size)))
+    message = wire.parse_message(line, size => connection.read_exact(size))
+    Sessions.handle(seat, message)
+    if message is :bye { return }
   }
 }
 

@@ -9,7 +9,7 @@ pub const max_line_size = 128
 pub type Greeting = open | join(invitation: Token) | resume(token: Token, position: Size)
 
 // What it may say after that.
-pub type Message = segment(Segment) | ack(position: Size) | ping
+pub type Message = segment(Segment) | ack(position: Size) | ping | bye
 
 pub type Reply =
   | opened(token: Token, invitation: Token)
@@ -17,6 +17,7 @@ pub type Reply =
   | resumed(received: Size)
   | segment(Segment)
   | ack(received: Size)
+  | done
   | error(Refusal)
 
 pub fn parse_greeting(line: [u8]) -> Greeting fails Refusal {
@@ -33,8 +34,10 @@ pub fn parse_message<E>(line: [u8], read_bytes: fn(Size) -> List<u8> fails E) ->
     fails Refusal | E {
   match line.utf8_lossy().words().list() {
     ["data", at, size] => :segment(:data(parse_number(at), read_bytes(parse_data_size(size))))
+    ["end", at] => :segment(:end(parse_number(at)))
     ["ack", position] => :ack(parse_number(position))
     ["ping"] => :ping
+    ["bye"] => :bye
     else => fail Refusal.bad_request
   }
 }
@@ -57,7 +60,9 @@ pub fn encode(reply: Reply) -> List<u8> {
     :joined(token) => line("joined {token.encode()}")
     :resumed(received) => line("resumed {received}")
     :segment(:data(at, bytes)) => line("data {at} {bytes.size}") + bytes
+    :segment(:end(at)) => line("end {at}")
     :ack(received) => line("ack {received}")
+    :done => line("done")
     :error(refusal) => line("error {refusal.name}")
   }
 }

@@ -7,12 +7,14 @@ import ./relay { Limits, Relay, Sessions }
 import ./talk
 
 type SessionCount = Int where 1 <= it <= 100_000
+type Absence = Duration where it >= 1s
 
 // Relays two-way byte streams, and keeps them alive while either end drops and returns.
 data Options is cli.Cli {
-  listen: net.Address,                            // where callers connect
-  max_sessions: SessionCount = 4096,              // how many sessions may exist at once
+  listen: net.Address,  // where callers connect
+  max_sessions: SessionCount = 4096,  // how many sessions may exist at once
   max_sessions_per_address: SessionCount = 1024,  // how many of those one address may have opened
+  max_absence: Absence = 1h,  // how long an end may stay away before its session is dropped
 }
 
 // The exit code is 2 for a bad option, and 1 for any other failure.
@@ -21,6 +23,7 @@ fn main() {
   limits = Limits {
     max_sessions: options.max_sessions,
     max_sessions_per_address: options.max_sessions_per_address,
+    max_absence: options.max_absence,
   }
 
   with Sessions = Relay(limits) {
@@ -31,7 +34,12 @@ fn main() {
       port => Console.line("listening on {options.listen.line_with_port(port)}"),
       connection => talk.handle_connection(edit connection),
       talk.send_goodbye,
+      background: expire_sessions,
     )
     if not has_listened { tasks.quit(1) }
   }
+}
+
+fn expire_sessions() {
+  while tasks.sleep(1s) is :woke { Sessions.expire(Clock.monotonic()) }
 }

@@ -184,7 +184,7 @@ test "one direction stays open after the other has ended, and a full close frees
 
     for name in ["ann", "bob"] { expect write_bytes(name, "bye\n", 1s).is_closed() }
     expect_error("late", "resume {tokens.ann} 4\n", "unknown_token")
-    _ = open("next")
+    expect send("next", "open\n").starts_with("opened ")
   })
 }
 
@@ -237,6 +237,39 @@ test "a silent connection is dropped after a minute, and a ping keeps one alive"
     }
 
     expect write_bytes("bob", "", 1s).is_closed()
+  })
+}
+
+test "a session expires when one end stays away, and the other end is told" {
+  with_relay(["--max-absence", "20s"], () => {
+    tokens = connect_pair()
+    for _ in 0..2 {
+      close("bob")
+      wait(18s)
+      expect send("bob", "resume {tokens.bob} 0\n").starts_with("resumed 0")
+    }
+
+    close("bob")
+    wait(22s)
+    expect_error("ann", "", "expired")
+    expect_error("bob", "resume {tokens.bob} 0\n", "unknown_token")
+  })
+}
+
+test "a replaced connection's exit doesn't count as its caller's absence" {
+  with_relay(["--max-absence", "20s"], () => {
+    tokens = connect_pair()
+    _ = send("ann-2", "resume {tokens.ann} 0\n")
+    wait(30s)
+    expect send("ann-2", "ping\n").starts_with("ack 0")
+  })
+}
+
+test "a session that nobody uses gives its place back" {
+  with_relay(["--max-absence", "20s", "--max-sessions", "1"], () => {
+    _ = open("ann")
+    wait(22s)
+    expect send("next", "open\n").starts_with("opened ")
   })
 }
 

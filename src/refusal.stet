@@ -6,6 +6,7 @@ pub type Refusal =
   | too_many_sessions
   | unknown_token
   | replaced      // A newer connection has taken this end over.
+  | expired       // The other end stayed away for too long.
   | bad_position  // The stream can't be where the caller says it is.
   | over_limit    // The bytes go further than the sender may send.
   | not_done      // A caller may only say `bye` once both streams have been delivered.

@@ -17,11 +17,14 @@ pub shared port Sessions = Relay {
   join,
   resume,
   is_seated,
+  why_unseated,
   handle,
   next_replies,
+  leave,
+  expire,
 }
 
-pub data Limits { max_sessions: Size, max_sessions_per_address: Size }
+pub data Limits { max_sessions: Size, max_sessions_per_address: Size, max_absence: Duration }
 
 pub type Relay {
   limits: Limits,
@@ -54,7 +57,7 @@ pub fn Relay.open(edit self, source: u64) -> (Token, Token) fails Refusal {
   id = SessionId(@opened_count)
   token = Token.random(id)
   invitation = Token.random(id)
-  @sessions[id] = Session(source, token, invitation)
+  @sessions[id] = Session(source, token, invitation, Clock.monotonic())
   (token, invitation)
 }
 
@@ -85,11 +88,15 @@ pub fn Relay.is_seated(self, seat: Seat) -> Bool {
   @sessions.get(seat.session) is some(session) and session.is_held_by(seat)
 }
 
+pub fn Relay.why_unseated(self, seat: Seat) -> Refusal {
+  if @sessions.has(seat.session) { :replaced } else { :expired }
+}
+
 pub fn Relay.handle(edit self, seat: Seat, message: Message) fails Refusal {
   claim if not (old self).is_seated(seat) { fails }
   claim if fails { identical(self, old self) }
 
-  edit session = @sessions.get(seat.session) else fail :unknown_token
+  edit session = @sessions.get(seat.session) else fail :expired
   session.handle(seat, message)
   if session.is_over() { @sessions.swap_remove(seat.session) }
   changes_to(seat.session).wake_all()
@@ -100,4 +107,23 @@ pub fn Relay.next_replies(edit self, seat: Seat) -> List<Reply>? {
   edit session = @sessions.get(seat.session) else return none
   replies = session.next_replies(seat)
   if replies.is_empty() { none } else { replies }
+}
+
+pub fn Relay.leave(edit self, seat: Seat) {
+  edit session = @sessions.get(seat.session) else return
+  session.leave(seat, Clock.monotonic())
+}
+
+// Forgets each session that one of its ends has abandoned.
+pub fn Relay.expire(edit self, now: MonotonicTime) {
+  claim every id, session in old @sessions {
+    @sessions.has(id) != session.is_abandoned(now, @limits.max_absence)
+  }
+
+  max_absence = @limits.max_absence
+  for id, session in @sessions {
+    if session.is_abandoned(now, max_absence) { changes_to(id).wake_all() }
+  }
+
+  @sessions.retain((_, session) => not session.is_abandoned(now, max_absence))
 }

@@ -19,13 +19,15 @@ pub type ConnectionNumber = Int
 // A connection's place in a session. It's good until a newer connection resumes the same end.
 pub data Seat { session: SessionId, side: Side, connection: ConnectionNumber }
 
+type Presence = connected | away(since: MonotonicTime) | said_bye
+
 type End {
+  presence: Presence,
   token: Token? = none,
   holder: ConnectionNumber? = none,  // The newest connection that has resumed this end.
   outgoing: Stream = Stream(),
   is_owed_ack: Bool = false,
   was_sent_done: Bool = false,  // On its current connection.
-  has_said_bye: Bool = false,
 }
 
 pub type Session {
@@ -34,13 +36,22 @@ pub type Session {
   ends: [End; 2],
 }
   claim every end in @ends {
-    if end.has_said_bye {
+    if end.presence is :said_bye {
       every each in @ends { each.outgoing.is_delivered() }
     }
   }
 
-pub fn Session.new(source: u64, take token: Token, take invitation: Token) -> Session {
-  Session { source, invitation, ends: [End { token }, End {}] }
+pub fn Session.new(
+  source: u64,
+  take token: Token,
+  take invitation: Token,
+  now: MonotonicTime,
+) -> Session {
+  Session {
+    source,
+    invitation,
+    ends: [End { presence: :away(now), token }, End { presence: :away(now) }],
+  }
 }
 
 fn Session.end(self, side: Side) -> edit End { @ends[Int(side)] }
@@ -87,9 +98,23 @@ pub fn Session.resume(edit self, token: Token, position: Size, connection: Conne
   if @end(side).holder is some(holder) and holder >= connection { fail :replaced }
   @end(side.other()).outgoing.resume_from(position)
   @end(side).holder = connection
+  @end(side).presence = :connected
   @end(side).is_owed_ack = false  // The answer to a resume says as much.
   @end(side).was_sent_done = false
   Seat { session: token.session, side, connection }
+}
+
+// Notes that a connection has ended.
+pub fn Session.leave(edit self, seat: Seat, now: MonotonicTime) {
+  claim if (old self).end(seat.side).holder != seat.connection { identical(self, old self) }
+
+  if @is_held_by(seat) and @end(seat.side).presence is :connected {
+    @end(seat.side).presence = :away(now)
+  }
+}
+
+pub fn Session.is_abandoned(self, now: MonotonicTime, max_absence: Duration) -> Bool {
+  @ends.any(end => end.presence is :away(since) and now - since >= max_absence)
 }
 
 // How much of this end's own stream the relay has.
@@ -104,7 +129,7 @@ pub fn Session.is_done(self) -> Bool {
 pub fn Session.is_over(self) -> Bool {
   claim if result { @is_done() }
 
-  @end(:opener).has_said_bye and @end(:joiner).has_said_bye
+  @end(:opener).presence is :said_bye and @end(:joiner).presence is :said_bye
 }
 
 pub fn Session.handle(edit self, seat: Seat, message: Message) fails Refusal {
@@ -117,7 +142,7 @@ pub fn Session.handle(edit self, seat: Seat, message: Message) fails Refusal {
     :segment(segment) => @end(seat.side).write(segment)
     :ack(position) => @end(seat.side.other()).outgoing.acknowledge(position)
     :ping => @end(seat.side).is_owed_ack = true
-    :bye if @is_done() => @end(seat.side).has_said_bye = true
+    :bye if @is_done() => @end(seat.side).presence = :said_bye
     :bye => fail :not_done
   }
 }

@@ -6,6 +6,7 @@ import ./refusal { Refusal }
 import ./relay { Sessions, changes_to }
 import ./session { Seat }
 import ./stream { max_data_size }
+import ./token { Token }
 import ./wire { max_line_size }
 
 pub const options: listener.Options = listener.Options {
@@ -19,8 +20,15 @@ pub fn handle_connection(edit connection: listener.Connection) {
   converse(edit connection) catch Refusal(refusal) { connection.send(wire.encode(:error(refusal))) }
 }
 
+// However a connection ends, even in a panic, this starts the clock on its caller's absence.
+unique type Occupant { seat: Seat } cleanup Sessions.leave(seat)
+
 fn converse(edit connection: listener.Connection) {
-  seat = greet(edit connection)
+  number = Sessions.number_connection()
+  (token, position) = greet(edit connection)
+  (seat, received) = Sessions.resume(token, position, number)
+  _occupant = Occupant { seat }
+  connection.send(wire.encode(:resumed(received)))
   connection.flush()
 
   // Writing has a task of its own, so that a stalled download doesn't hold up an upload.
@@ -28,9 +36,8 @@ fn converse(edit connection: listener.Connection) {
   tasks.cancel_when(() => read_messages(edit connection, seat), () => write_replies(socket, seat))
 }
 
-// Hands out tokens until the caller resumes an end.
-fn greet(edit connection: listener.Connection) -> Seat {
-  number = Sessions.number_connection()
+// Hands out tokens until the caller asks to resume, and returns its token and position.
+fn greet(edit connection: listener.Connection) -> (Token, Size) {
   loop {
     connection.mark_idle()
     match wire.parse_greeting(connection.read_line(max_line_size)) {
@@ -39,11 +46,7 @@ fn greet(edit connection: listener.Connection) -> Seat {
         connection.send(wire.encode(:opened(token, invitation)))
       }
       :join(invitation) => connection.send(wire.encode(:joined(Sessions.join(invitation))))
-      :resume(token, position) => {
-        (seat, received) = Sessions.resume(token, position, number)
-        connection.send(wire.encode(:resumed(received)))
-        return seat
-      }
+      :resume(token, position) => return (token, position)
     }
   }
 }
@@ -55,7 +58,7 @@ fn read_messages(edit connection: listener.Connection, seat: Seat) {
       max_line_size,
       changes_to(seat.session),
       () => not Sessions.is_seated(seat),
-    ) else fail Refusal.replaced
+    ) else fail Sessions.why_unseated(seat)
     message = wire.parse_message(line, size => connection.read_exact(size))
     Sessions.handle(seat, message)
     if message is :bye { return }

@@ -3,15 +3,17 @@ import cli
 import net
 import tasks
 import server/listener
-import ./relay { Limits, Relay, Sessions }
+import ./limits { Limits, SessionCount }
+import ./relay { Relay, Sessions }
 import ./talk
 
-type SessionCount = Int where 1 <= it <= 100_000
+type Mebibytes = Int where 1 <= it <= 1 << 20
 type Absence = Duration where it >= 1s
 
 // Relays two-way byte streams, and keeps them alive while either end drops and returns.
 data Options is cli.Cli {
   listen: net.Address,  // where callers connect
+  memory_mib: Mebibytes = 256,  // the room for unacknowledged bytes, for all sessions together
   max_sessions: SessionCount = 4096,  // how many sessions may exist at once
   max_sessions_per_address: SessionCount = 1024,  // how many of those one address may have opened
   max_absence: Absence = 1h,  // how long an end may stay away before its session is dropped
@@ -21,6 +23,7 @@ data Options is cli.Cli {
 fn main() {
   options = cli.read<Options>("relay")
   limits = Limits {
+    memory: options.memory_mib << 20,
     max_sessions: options.max_sessions,
     max_sessions_per_address: options.max_sessions_per_address,
     max_absence: options.max_absence,

@@ -1,4 +1,5 @@
-// These tests run the real main on a simulated network and clock.
+// These tests run the real main on a simulated network and clock. With the default settings, each
+// stream has a reserve of 16384 bytes.
 import server/scenarios { checkpoint, close, send_sigterm, wait, write_bytes }
 
 with scenarios
@@ -105,10 +106,10 @@ test "a newer connection takes over, and a late resume on an older one doesn't" 
 test "bytes flow both ways, and are acknowledged by position" {
   with_relay([], () => {
     _ = connect_pair()
-    expect send("ann", "data 0 5\nhello") == "ack 5\n"
+    expect send("ann", "data 0 5\nhello") == "ack 5 16384\n"
     expect receive("bob") == "data 0 5\nhello"
-    expect send("bob", "ack 5\ndata 0 3\n\0\r\n") == "ack 3\n"
-    expect receive("ann") == "data 0 3\n\0\r\n"
+    expect send("bob", "ack 5\ndata 0 3\n\0\r\n") == "ack 3 16384\n"
+    expect receive("ann") == "ack 5 16389\ndata 0 3\n\0\r\n"
   })
 }
 
@@ -118,7 +119,7 @@ test "a returning receiver is sent just what it missed" {
     _ = send("ann", "data 0 5\nhello")
     close("bob")
     _ = send("ann", "data 5 6\n world")
-    expect send("bob", "resume {tokens.bob} 3\n") == "resumed 0\ndata 3 8\nlo world"
+    expect send("bob", "resume {tokens.bob} 3\n") == "resumed 0 16384\ndata 3 8\nlo world"
   })
 }
 
@@ -127,8 +128,8 @@ test "a sender that drops in the middle of its data is told where to carry on" {
     tokens = connect_pair()
     _ = send("ann", "data 0 3\nabcdata 3 3\nd")
     close("ann")
-    expect send("ann", "resume {tokens.ann} 0\n") == "resumed 3\n"
-    expect send("ann", "data 1 5\nbcdef") == "ack 6\n"
+    expect send("ann", "resume {tokens.ann} 0\n") == "resumed 3 16384\n"
+    expect send("ann", "data 1 5\nbcdef") == "ack 6 16384\n"
     expect receive("bob") == "data 0 3\nabcdata 3 3\ndef"
   })
 }
@@ -142,7 +143,7 @@ test "a resume from an impossible position leaves the session and its connection
 
     _ = send("ann", "data 5 1\n!")
     expect receive("bob") == "data 5 1\n!"
-    expect send("bob-2", "resume {tokens.bob} 2\n") == "resumed 0\ndata 2 4\nllo!"
+    expect send("bob-2", "resume {tokens.bob} 2\n") == "resumed 0 16384\ndata 2 4\nllo!"
   })
 }
 
@@ -173,14 +174,14 @@ test "when a takeover races with the older connection's data, its answer is fina
 }
 
 test "one direction stays open after the other has ended, and a full close frees the session" {
-  with_relay(["--max-sessions", "1"], () => {
+  with_relay(["--max-sessions-per-address", "1"], () => {
     tokens = connect_pair()
     _ = send("ann", "data 0 2\nhiend 2\n")
     expect receive("bob") == "data 0 2\nhiend 2\n"
     _ = send("bob", "ack 3\ndata 0 3\nheyend 3\n")
-    expect receive("ann") == "data 0 3\nheyend 3\n"
+    expect receive("ann") == "ack 3 16386\ndata 0 3\nheyend 3\n"
     expect send("ann", "ack 4\n") == "done\n"
-    expect receive("bob") == "done\n"
+    expect receive("bob") == "ack 4 16387\ndone\n"
 
     for name in ["ann", "bob"] { expect write_bytes(name, "bye\n", 1s).is_closed() }
     expect_error("late", "resume {tokens.ann} 4\n", "unknown_token")
@@ -194,16 +195,31 @@ test "a close finishes even if both ends drop at each step of it" {
     _ = send("ann", "data 0 2\nhiend 2\n")
     close("ann")
     close("bob")
-    expect send("bob", "resume {tokens.bob} 2\n") == "resumed 0\nend 2\n"
+    expect send("bob", "resume {tokens.bob} 2\n") == "resumed 0 16384\nend 2\n"
     _ = send("bob", "end 0\n")
     close("bob")
-    expect send("ann", "resume {tokens.ann} 0\n") == "resumed 3\nend 0\n"
+    expect send("ann", "resume {tokens.ann} 0\n") == "resumed 3 16386\nend 0\n"
     close("ann")
-    expect send("ann", "resume {tokens.ann} 1\n") == "resumed 3\n"
-    expect send("bob", "resume {tokens.bob} 3\n") == "resumed 1\ndone\n"
+    expect send("ann", "resume {tokens.ann} 1\n") == "resumed 3 16386\n"
+    expect send("bob", "resume {tokens.bob} 3\n") == "resumed 1 16384\ndone\n"
     _ = send("bob", "bye\n")
     close("ann")
-    expect send("ann", "resume {tokens.ann} 1\n") == "resumed 3\ndone\n"
+    expect send("ann", "resume {tokens.ann} 1\n") == "resumed 3 16386\ndone\n"
+  })
+}
+
+test "a sender is paused when its room is full, and goes on once the receiver confirms" {
+  // This leaves each stream a reserve of 4 bytes.
+  with_relay(["--memory-mib", "1", "--max-sessions", "65536"], () => {
+    tokens = connect_pair()
+    expect send("ann", "data 0 4\nabcd") == "ack 4 4\n"
+    expect_error("ann", "data 4 1\ne", "over_limit")
+    expect send("ann-2", "resume {tokens.ann} 0\n") == "resumed 4 4\n"
+
+    expect send("bob", "ack 3\n") == "data 0 4\nabcd"
+    expect receive("ann-2") == "ack 4 7\n"
+    expect send("ann-2", "data 4 3\nefg") == "ack 7 7\n"
+    expect receive("bob") == "data 4 3\nefg"
   })
 }
 
@@ -233,7 +249,7 @@ test "a silent connection is dropped after a minute, and a ping keeps one alive"
     _ = connect_pair()
     for _ in 0..3 {
       wait(25s)
-      expect send("ann", "ping\n") == "ack 0\n"
+      expect send("ann", "ping\n") == "ack 0 16384\n"
     }
 
     expect write_bytes("bob", "", 1s).is_closed()

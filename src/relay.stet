@@ -4,10 +4,11 @@
 must only panic explicitly
 
 import tasks
+import ./limits { Limits }
 import ./refusal { Refusal }
 import ./session { ConnectionNumber, Seat, Session }
 import ./token { SessionId, Token }
-import ./wire { Message, Reply }
+import ./wire { Message, Progress, Reply }
 
 const session_changed = tasks.Notify.new()
 
@@ -24,8 +25,6 @@ pub shared port Sessions = Relay {
   expire,
 }
 
-pub data Limits { max_sessions: Size, max_sessions_per_address: Size, max_absence: Duration }
-
 pub type Relay {
   limits: Limits,
   sessions: Map<SessionId, Session> = Map(),
@@ -33,6 +32,7 @@ pub type Relay {
   connection_count: Int = 0,
 }
   claim @sessions.size <= @limits.max_sessions
+  claim every _, session in @sessions { session.fits(@limits.reserve()) }
 
 pub fn Relay.new(limits: Limits) -> Relay { Relay { limits } }
 
@@ -69,19 +69,20 @@ pub fn Relay.join(edit self, invitation: Token) -> Token fails Refusal {
   token
 }
 
-// Seats a connection, and returns how much of its own stream the relay already has.
+// Seats a connection, and returns where its own stream stands.
 pub fn Relay.resume(
   edit self,
   token: Token,
   position: Size,
   connection: ConnectionNumber,
-) -> (Seat, Size) fails Refusal {
+) -> (Seat, Progress) fails Refusal {
   claim if fails { identical(self, old self) }
 
   edit session = @sessions.get(token.session) else fail :unknown_token
   seat = session.resume(token, position, connection)
+  session.grant(@limits.reserve())
   changes_to(seat.session).wake_all()
-  (seat, session.received_from(seat.side))
+  (seat, session.report_progress(seat.side))
 }
 
 pub fn Relay.is_seated(self, seat: Seat) -> Bool {
@@ -98,6 +99,7 @@ pub fn Relay.handle(edit self, seat: Seat, message: Message) fails Refusal {
 
   edit session = @sessions.get(seat.session) else fail :expired
   session.handle(seat, message)
+  session.grant(@limits.reserve())
   if session.is_over() { @sessions.swap_remove(seat.session) }
   changes_to(seat.session).wake_all()
 }

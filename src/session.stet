@@ -4,7 +4,7 @@ must not panic
 import ./refusal { Refusal }
 import ./stream { Segment, Stream }
 import ./token { SessionId, Token }
-import ./wire { Message, Reply }
+import ./wire { Message, Progress, Reply }
 
 pub type Side = opener | joiner
 
@@ -91,6 +91,7 @@ pub fn Session.resume(edit self, token: Token, position: Size, connection: Conne
   }
 
   claim if succeeds { @end(result.side.other()).outgoing.cursor == position }
+  claim every side: Side { @window(side) <= (old self).window(side) }
 
   side = @side_for(token) else fail :unknown_token
 
@@ -99,7 +100,6 @@ pub fn Session.resume(edit self, token: Token, position: Size, connection: Conne
   @end(side.other()).outgoing.resume_from(position)
   @end(side).holder = connection
   @end(side).presence = :connected
-  @end(side).is_owed_ack = false  // The answer to a resume says as much.
   @end(side).was_sent_done = false
   Seat { session: token.session, side, connection }
 }
@@ -117,8 +117,28 @@ pub fn Session.is_abandoned(self, now: MonotonicTime, max_absence: Duration) -> 
   @ends.any(end => end.presence is :away(since) and now - since >= max_absence)
 }
 
-// How much of this end's own stream the relay has.
-pub fn Session.received_from(self, side: Side) -> Size { @end(side).outgoing.received() }
+pub spec fn Session.window(self, side: Side) -> Int { @end(side).outgoing.window() }
+
+pub spec fn Session.fits(self, reserve: Int) -> Bool {
+  @window(:opener) <= reserve and @window(:joiner) <= reserve
+}
+
+// Raises each sender's limit as far as its room allows.
+pub fn Session.grant(edit self, reserve: Size) {
+  @end(:opener).grant(reserve)
+  @end(:joiner).grant(reserve)
+}
+
+fn End.grant(edit self, reserve: Size) {
+  if @outgoing.widen_to(reserve) { @is_owed_ack = true }
+}
+
+// Returns what an `ack` or a `resumed` has to say, so that the end is no longer owed one.
+pub fn Session.report_progress(edit self, side: Side) -> Progress {
+  edit end = @end(side)
+  end.is_owed_ack = false
+  Progress { received: end.outgoing.received(), limit: end.outgoing.limit }
+}
 
 // Whether each end has confirmed all of the other's stream.
 pub fn Session.is_done(self) -> Bool {
@@ -136,6 +156,7 @@ pub fn Session.handle(edit self, seat: Seat, message: Message) fails Refusal {
   // A connection that has been replaced can change nothing.
   claim if (old self).end(seat.side).holder != seat.connection { fails }
   claim if fails { identical(self, old self) }
+  claim every side: Side { @window(side) <= (old self).window(side) }
 
   if not @is_held_by(seat) { fail :replaced }
   match message {
@@ -166,9 +187,7 @@ pub fn Session.next_replies(edit self, seat: Seat) -> List<Reply> {
 
   if not @is_held_by(seat) { return [] }
   var replies = List<Reply>()
-  if replace(edit @end(seat.side).is_owed_ack, false) {
-    replies.push(:ack(@received_from(seat.side)))
-  }
+  if @end(seat.side).is_owed_ack { replies.push(:ack(@report_progress(seat.side))) }
 
   if @end(seat.side.other()).outgoing.next_segment() is some(segment) {
     replies.push(:segment(segment))

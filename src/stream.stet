@@ -4,7 +4,7 @@
 // and replayed by the same rules as the bytes are.
 must not panic
 
-import ./backlog { Backlog, max_position }
+import ./backlog { Backlog, Position, max_position }
 import ./refusal { Refusal }
 
 pub const max_data_size = 64 << 10
@@ -15,11 +15,13 @@ pub type Segment = data(at: Size, bytes: List<u8>) | end(at: Size)
 pub type Stream {
   backlog: Backlog = Backlog(),
   pub readonly is_ended: Bool = false,
-  pub readonly acked: Size = 0,     // The receiver has confirmed everything before this.
-  pub readonly cursor: Size = 0,    // What the receiver is to be sent next.
-  pub readonly furthest: Size = 0,  // How far the receiver was ever sent, on any connection.
+  pub readonly limit: Position = 0,  // The sender may send the bytes before this.
+  pub readonly acked: Size = 0,      // The receiver has confirmed everything before this.
+  pub readonly cursor: Size = 0,     // What the receiver is to be sent next.
+  pub readonly furthest: Size = 0,   // How far the receiver was ever sent, on any connection.
 }
   claim @acked <= @cursor <= @furthest <= @backlog.end + if @is_ended { 1 } else { 0 }
+  claim @backlog.end <= @limit
   // Exactly the unacknowledged bytes are kept.
   claim @backlog.start == min(@acked, @backlog.end)
 
@@ -48,10 +50,28 @@ pub fn Stream.is_delivered(self) -> Bool {
   @acked > @backlog.end
 }
 
+// The memory that the stream takes up: the bytes that it holds, and those that it has promised to
+// take.
+pub fn Stream.window(self) -> Size {
+  claim result >= @held()
+
+  @limit - @backlog.start
+}
+
+pub spec fn Stream.held(self) -> Int { @backlog.end - @backlog.start }
+
+// Lets the sender go further, if the window is smaller than `size`. Returns whether it may.
+pub fn Stream.widen_to(edit self, size: Size) -> Bool {
+  limit = min(@backlog.start + size, max_position)
+  if limit <= @limit { return false }
+  @limit = limit
+  true
+}
+
 // Takes the sender's bytes, leaving out those that the stream already has.
 pub fn Stream.write(edit self, at: Size, bytes: [u8]) fails Refusal {
   spec size = (old self).history().size
-  claim fails == (at > size or at + bytes.size > if @is_ended { size } else { max_position })
+  claim fails == (at > size or at + bytes.size > if @is_ended { size } else { @limit })
   claim if fails { identical(self, old self) }
   claim if succeeds {
     overlap = min(size - at, bytes.size)
@@ -66,7 +86,7 @@ pub fn Stream.write(edit self, at: Size, bytes: [u8]) fails Refusal {
   }
 
   if at > @backlog.end or (@is_ended and at + bytes.size > @backlog.end) { fail :bad_position }
-  if at + bytes.size > max_position { fail :over_limit }
+  if at + bytes.size > @limit { fail :over_limit }
   if at + bytes.size > @backlog.end { @backlog.append(bytes[@backlog.end - at..]) }
 }
 

@@ -1,6 +1,7 @@
 // A stream that has taken `text` from its sender, and sent it all to its receiver.
 fn relayed(text: Str) -> Stream {
   var stream = Stream()
+  _ = stream.widen_to(10)
   stream.write(0, text)
   expect stream.next_segment() == :data(0, text.bytes)
   stream
@@ -65,4 +66,14 @@ test "a sender may repeat itself after its end marker, but can't add to it" {
   stream.write_end(3)
   expect stream.write(each(2, 3, 4), "cd") fails :bad_position
   expect stream.received() == 4
+}
+
+test "a sender can't pass its limit until the receiver has made room" {
+  var stream = relayed("0123456789")
+  expect not stream.widen_to(10)
+  expect stream.write(9, "9a") fails :over_limit
+
+  stream.acknowledge(1)
+  expect stream.widen_to(10) and stream.limit == 11
+  stream.write(9, "9a")
 }

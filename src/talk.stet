@@ -26,9 +26,9 @@ unique type Occupant { seat: Seat } cleanup Sessions.leave(seat)
 fn converse(edit connection: listener.Connection) {
   number = Sessions.number_connection()
   (token, position) = greet(edit connection)
-  (seat, received) = Sessions.resume(token, position, number)
+  (seat, progress) = Sessions.resume(token, position, number)
   _occupant = Occupant { seat }
-  connection.send(wire.encode(:resumed(received)))
+  connection.send(wire.encode(:resumed(progress)))
   connection.flush()
 
   // Writing has a task of its own, so that a stalled download doesn't hold up an upload.

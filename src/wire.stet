@@ -11,12 +11,15 @@ pub type Greeting = open | join(invitation: Token) | resume(token: Token, positi
 // What it may say after that.
 pub type Message = segment(Segment) | ack(position: Size) | ping | bye
 
+// How much of a caller's own stream the relay has, and how far the caller may send.
+pub data Progress { received: Size, limit: Size }
+
 pub type Reply =
   | opened(token: Token, invitation: Token)
   | joined(Token)
-  | resumed(received: Size)
+  | resumed(Progress)
   | segment(Segment)
-  | ack(received: Size)
+  | ack(Progress)
   | done
   | error(Refusal)
 
@@ -58,10 +61,10 @@ pub fn encode(reply: Reply) -> List<u8> {
   match reply {
     :opened(token, invitation) => line("opened {token.encode()} {invitation.encode()}")
     :joined(token) => line("joined {token.encode()}")
-    :resumed(received) => line("resumed {received}")
+    :resumed(progress) => line("resumed {progress.received} {progress.limit}")
     :segment(:data(at, bytes)) => line("data {at} {bytes.size}") + bytes
     :segment(:end(at)) => line("end {at}")
-    :ack(received) => line("ack {received}")
+    :ack(progress) => line("ack {progress.received} {progress.limit}")
     :done => line("done")
     :error(refusal) => line("error {refusal.name}")
   }

@@ -1,19 +1,23 @@
 // The operator's limits, and how the memory is divided among streams.
 must not panic
 
+pub type Memory = Int where 0 <= it <= 1 << 40
 pub type SessionCount = Int where 1 <= it <= 100_000
 
 pub data Limits {
-  memory: Size,  // How many unacknowledged bytes all streams together may hold.
+  memory: Memory,  // How many unacknowledged bytes all streams together may hold.
   max_sessions: SessionCount,
   max_sessions_per_address: SessionCount,
   max_absence: Duration,
-} where 4 * max_sessions <= memory <= 1 << 40
+} where 4 * max_sessions <= memory
 
 // The room that a stream always has, whatever the others do. Half of the memory is set aside for
 // this, in equal parts for both streams of every session that there could be.
-pub fn Limits.reserve(self) -> Size {
+pub fn Limits.reserve(self) -> Memory {
   claim result >= 1 and 2 * result * @max_sessions <= @memory / 2
 
   @memory / (4 * @max_sessions)
 }
+
+// The other half is lent to the streams that ask for more.
+pub fn Limits.pool(self) -> Memory { @memory / 2 }

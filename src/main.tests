@@ -223,6 +223,19 @@ test "a sender is paused when its room is full, and goes on once the receiver co
   })
 }
 
+test "senders that ask for more share the pool, and have to ask again after a resume" {
+  with_relay([], () => {
+    tokens = connect_pair()
+    _ = connect_pair("cat", "dan")
+    expect send("ann", "want 50000\n") == "ack 0 50000\n"
+    expect send("ann", "want 1000000000\n") == "ack 0 {16384 + (128 << 20) / 16}\n"
+    expect send("cat", "want 1000000000\n") == "ack 0 {16384 + (120 << 20) / 16}\n"
+
+    expect send("ann-2", "resume {tokens.ann} 0\n") == "resumed 0 16384\n"
+    expect send("cat", "ping\n") == "ack 0 {16384 + (128 << 20) / 16}\n"
+  })
+}
+
 const bad_messages: [(Str, Str)] = [
   ("data 1 1\nx", "bad_position"),
   ("end 1\n", "bad_position"),

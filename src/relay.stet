@@ -4,7 +4,7 @@
 must only panic explicitly
 
 import tasks
-import ./limits { Limits }
+import ./limits { Limits, Memory }
 import ./refusal { Refusal }
 import ./session { ConnectionNumber, Seat, Session }
 import ./token { SessionId, Token }
@@ -28,11 +28,28 @@ pub shared port Sessions = Relay {
 pub type Relay {
   limits: Limits,
   sessions: Map<SessionId, Session> = Map(),
+  lent: Memory = 0,
   opened_count: Int = 0,
   connection_count: Int = 0,
 }
   claim @sessions.size <= @limits.max_sessions
-  claim every _, session in @sessions { session.fits(@limits.reserve()) }
+  claim every id, _ in @sessions { Int(id) <= @opened_count }
+  claim every _, session in @sessions { session.reserved() == 2 * @limits.reserve() }
+  claim @lent == @sessions.values().sum(session => session.loan()) <= @limits.pool()
+
+pub proof fn holds_no_more_than_its_memory(relay: Relay) {
+  claim relay.sessions.values().sum(session => session.held()) <= relay.limits.memory
+
+  held_is_covered(relay.sessions.values(), 2 * relay.limits.reserve())
+}
+
+proof fn held_is_covered(sessions: [Session], reserved: Int) {
+  require every session in sessions { session.reserved() == reserved }
+  claim sessions.sum(session => session.held())
+    <= sessions.size * reserved + sessions.sum(session => session.loan())
+
+  if not sessions.is_empty() { held_is_covered(sessions[..sessions.size - 1], reserved) }
+}
 
 pub fn Relay.new(limits: Limits) -> Relay { Relay { limits } }
 
@@ -57,7 +74,7 @@ pub fn Relay.open(edit self, source: u64) -> (Token, Token) fails Refusal {
   id = SessionId(@opened_count)
   token = Token.random(id)
   invitation = Token.random(id)
-  @sessions[id] = Session(source, token, invitation, Clock.monotonic())
+  @sessions[id] = Session(source, token, invitation, @limits.reserve(), Clock.monotonic())
   (token, invitation)
 }
 
@@ -80,7 +97,7 @@ pub fn Relay.resume(
 
   edit session = @sessions.get(token.session) else fail :unknown_token
   seat = session.resume(token, position, connection)
-  session.grant(@limits.reserve())
+  settle(edit session, edit @lent, @limits.pool())
   changes_to(seat.session).wake_all()
   (seat, session.report_progress(seat.side))
 }
@@ -99,9 +116,12 @@ pub fn Relay.handle(edit self, seat: Seat, message: Message) fails Refusal {
 
   edit session = @sessions.get(seat.session) else fail :expired
   session.handle(seat, message)
-  session.grant(@limits.reserve())
-  if session.is_over() { @sessions.swap_remove(seat.session) }
+  settle(edit session, edit @lent, @limits.pool())
   changes_to(seat.session).wake_all()
+  if session.is_over() {
+    @lent -= session.loan()
+    @sessions.swap_remove(seat.session)
+  }
 }
 
 // Returns none if there's nothing to send.
@@ -114,6 +134,7 @@ pub fn Relay.next_replies(edit self, seat: Seat) -> List<Reply>? {
 pub fn Relay.leave(edit self, seat: Seat) {
   edit session = @sessions.get(seat.session) else return
   session.leave(seat, Clock.monotonic())
+  settle(edit session, edit @lent, @limits.pool())
 }
 
 // Forgets each session that one of its ends has abandoned.
@@ -128,4 +149,17 @@ pub fn Relay.expire(edit self, now: MonotonicTime) {
   }
 
   @sessions.retain((_, session) => not session.is_abandoned(now, max_absence))
+  @lent = 0
+  for _, session in @sessions { @lent += session.loan() }
+}
+
+// Lets a session that has changed borrow from the pool, or repay it.
+fn settle(edit session: Session, edit lent: Memory, pool: Memory) {
+  require session.loan() <= lent <= pool
+  claim lent <= pool and lent - session.loan() == old lent - (old session).loan()
+  claim session.reserved() == (old session).reserved()
+
+  lent_to_others = lent - session.loan()
+  session.rebalance(pool - lent_to_others)
+  lent = lent_to_others + session.loan()
 }

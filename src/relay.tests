@@ -7,3 +7,55 @@ test "one address can't take every session" {
   _ = relay.open(2)
   expect relay.open(3) fails :too_many_sessions
 }
+
+// Each stream has a reserve of 8 bytes, and the pool has 1600.
+const tight = Limits {
+  memory: 3200,
+  max_sessions: 100,
+  max_sessions_per_address: 100,
+  max_absence: 1h,
+}
+
+fn Relay.seat_pair(edit self) -> (Seat, Seat) {
+  (token, invitation) = @open(0)
+  other_token = @join(invitation)
+  (@resume(token, 0, 1).0, @resume(other_token, 0, 2).0)
+}
+
+// Asks for plenty of room, and returns the limit that the sender is told.
+fn Relay.ask_for_room(edit self, seat: Seat) -> Size {
+  @handle(seat, :want(10_000))
+  @handle(seat, :ping)
+  some([:ack(progress), ..]) = @next_replies(seat) else panic("a ping went unanswered")
+  progress.limit
+}
+
+test "sessions that have drained the pool can't stop another" {
+  var relay = Relay(tight)
+  for _ in 0..99 {
+    (hog, _) = relay.seat_pair()
+    limit = relay.ask_for_room(hog)
+    relay.handle(hog, :segment(:data(0, List.filled(limit, u8(0)))))
+  }
+
+  (ann, bob) = relay.seat_pair()
+  for at in 0..80 by 8 {
+    expect relay.ask_for_room(ann) == at + 8
+    relay.handle(ann, :segment(:data(at, "8 bytes!".bytes)))
+    expect relay.next_replies(bob) == [:segment(:data(at, "8 bytes!".bytes))]
+    relay.handle(bob, :ack(at + 8))
+  }
+}
+
+test "a sender that leaves keeps only what it used, and expiry repays that" {
+  var relay = Relay(tight)
+  (ann, _) = relay.seat_pair()
+  expect relay.ask_for_room(ann) == 108 and relay.lent == 100
+
+  relay.handle(ann, :segment(:data(0, List.filled(20, u8(0)))))
+  relay.leave(ann)
+  expect relay.lent == 12
+
+  relay.expire(Clock.monotonic() + 1h)
+  expect relay.lent == 0 and relay.sessions.size == 0
+}

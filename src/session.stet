@@ -1,6 +1,7 @@
 // One pipe: its two ends, and which connection speaks for each.
 must not panic
 
+import ./limits { Memory }
 import ./refusal { Refusal }
 import ./stream { Segment, Stream }
 import ./token { SessionId, Token }
@@ -25,7 +26,7 @@ type End {
   presence: Presence,
   token: Token? = none,
   holder: ConnectionNumber? = none,  // The newest connection that has resumed this end.
-  outgoing: Stream = Stream(),
+  outgoing: Stream,
   is_owed_ack: Bool = false,
   was_sent_done: Bool = false,  // On its current connection.
 }
@@ -45,13 +46,11 @@ pub fn Session.new(
   source: u64,
   take token: Token,
   take invitation: Token,
+  reserve: Memory,
   now: MonotonicTime,
 ) -> Session {
-  Session {
-    source,
-    invitation,
-    ends: [End { presence: :away(now), token }, End { presence: :away(now) }],
-  }
+  end = End { presence: :away(now), outgoing: Stream(reserve) }
+  Session { source, invitation, ends: [End { ..end, token }, end] }
 }
 
 fn Session.end(self, side: Side) -> edit End { @ends[Int(side)] }
@@ -91,13 +90,13 @@ pub fn Session.resume(edit self, token: Token, position: Size, connection: Conne
   }
 
   claim if succeeds { @end(result.side.other()).outgoing.cursor == position }
-  claim every side: Side { @window(side) <= (old self).window(side) }
 
   side = @side_for(token) else fail :unknown_token
 
   // A resume that was held up on an old connection mustn't unseat the caller's newer one.
   if @end(side).holder is some(holder) and holder >= connection { fail :replaced }
   @end(side.other()).outgoing.resume_from(position)
+  @end(side).outgoing.withdraw_promise()
   @end(side).holder = connection
   @end(side).presence = :connected
   @end(side).was_sent_done = false
@@ -108,29 +107,43 @@ pub fn Session.resume(edit self, token: Token, position: Size, connection: Conne
 pub fn Session.leave(edit self, seat: Seat, now: MonotonicTime) {
   claim if (old self).end(seat.side).holder != seat.connection { identical(self, old self) }
 
-  if @is_held_by(seat) and @end(seat.side).presence is :connected {
-    @end(seat.side).presence = :away(now)
-  }
+  if not @is_held_by(seat) { return }
+  edit end = @end(seat.side)
+  end.outgoing.withdraw_promise()
+  if end.presence is :connected { end.presence = :away(now) }
 }
 
 pub fn Session.is_abandoned(self, now: MonotonicTime, max_absence: Duration) -> Bool {
   @ends.any(end => end.presence is :away(since) and now - since >= max_absence)
 }
 
-pub spec fn Session.window(self, side: Side) -> Int { @end(side).outgoing.window() }
+pub fn Session.loan(self) -> Size { @end(:opener).outgoing.loan + @end(:joiner).outgoing.loan }
 
-pub spec fn Session.fits(self, reserve: Int) -> Bool {
-  @window(:opener) <= reserve and @window(:joiner) <= reserve
+pub spec fn Session.reserved(self) -> Int {
+  @end(:opener).outgoing.reserve + @end(:joiner).outgoing.reserve
 }
 
-// Raises each sender's limit as far as its room allows.
-pub fn Session.grant(edit self, reserve: Size) {
-  @end(:opener).grant(reserve)
-  @end(:joiner).grant(reserve)
+pub spec fn Session.held(self) -> Int {
+  claim result <= @reserved() + @loan()
+
+  @end(:opener).outgoing.held() + @end(:joiner).outgoing.held()
 }
 
-fn End.grant(edit self, reserve: Size) {
-  if @outgoing.widen_to(reserve) { @is_owed_ack = true }
+// `available` is the part of the pool that no other session has borrowed.
+pub fn Session.rebalance(edit self, available: Memory) {
+  require @loan() <= available
+  claim @loan() <= available and @reserved() == (old self).reserved()
+
+  @end(:opener).rebalance(available - @end(:joiner).outgoing.loan)
+  @end(:joiner).rebalance(available - @end(:opener).outgoing.loan)
+}
+
+fn End.rebalance(edit self, available: Memory) {
+  require @outgoing.loan <= available
+
+  limit = @outgoing.limit
+  @outgoing.rebalance(available)
+  if @outgoing.limit > limit { @is_owed_ack = true }
 }
 
 // Returns what an `ack` or a `resumed` has to say, so that the end is no longer owed one.
@@ -156,12 +169,12 @@ pub fn Session.handle(edit self, seat: Seat, message: Message) fails Refusal {
   // A connection that has been replaced can change nothing.
   claim if (old self).end(seat.side).holder != seat.connection { fails }
   claim if fails { identical(self, old self) }
-  claim every side: Side { @window(side) <= (old self).window(side) }
 
   if not @is_held_by(seat) { fail :replaced }
   match message {
     :segment(segment) => @end(seat.side).write(segment)
     :ack(position) => @end(seat.side.other()).outgoing.acknowledge(position)
+    :want(position) => @end(seat.side).outgoing.want(position)
     :ping => @end(seat.side).is_owed_ack = true
     :bye if @is_done() => @end(seat.side).presence = :said_bye
     :bye => fail :not_done

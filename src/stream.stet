@@ -5,9 +5,14 @@
 must not panic
 
 import ./backlog { Backlog, Position, max_position }
+import ./limits { Memory }
 import ./refusal { Refusal }
 
 pub const max_data_size = 64 << 10
+
+// A stream may borrow a 16th of what the others have left in the pool. So shares shrink as more
+// streams get busy, and a few stalled ones can't take it all.
+const share_divisor = 16
 
 // A part of a stream, as it travels to or from the relay.
 pub type Segment = data(at: Size, bytes: List<u8>) | end(at: Size)
@@ -15,13 +20,19 @@ pub type Segment = data(at: Size, bytes: List<u8>) | end(at: Size)
 pub type Stream {
   backlog: Backlog = Backlog(),
   pub readonly is_ended: Bool = false,
-  pub readonly limit: Position = 0,  // The sender may send the bytes before this.
-  pub readonly acked: Size = 0,      // The receiver has confirmed everything before this.
-  pub readonly cursor: Size = 0,     // What the receiver is to be sent next.
-  pub readonly furthest: Size = 0,   // How far the receiver was ever sent, on any connection.
+
+  pub readonly acked: Size = 0,     // The receiver has confirmed everything before this.
+  pub readonly cursor: Size = 0,    // What the receiver is to be sent next.
+  pub readonly furthest: Size = 0,  // How far the receiver was ever sent, on any connection.
+
+  pub readonly limit: Position,  // The sender may send the bytes before this.
+  wanted: Size = 0,              // How far the sender has asked to go.
+  pub readonly reserve: Memory,
+  pub readonly loan: Memory = 0,  // What it has borrowed from the relay's pool.
 }
   claim @acked <= @cursor <= @furthest <= @backlog.end + if @is_ended { 1 } else { 0 }
-  claim @backlog.end <= @limit
+  // There's memory for every byte that the sender was told it may send.
+  claim @backlog.end <= @limit <= @backlog.start + @reserve + @loan
   // Exactly the unacknowledged bytes are kept.
   claim @backlog.start == min(@acked, @backlog.end)
 
@@ -33,7 +44,7 @@ pub type Stream {
     if old @is_ended { @is_ended and @history() == (old self).history() }
   }
 
-pub fn Stream.new() -> Stream { Stream {} }
+pub fn Stream.new(reserve: Memory) -> Stream { Stream { reserve, limit: reserve } }
 
 // Every byte that the sender has contributed, in order.
 pub spec fn Stream.history(self) -> [u8] { @backlog.history }
@@ -50,23 +61,7 @@ pub fn Stream.is_delivered(self) -> Bool {
   @acked > @backlog.end
 }
 
-// The memory that the stream takes up: the bytes that it holds, and those that it has promised to
-// take.
-pub fn Stream.window(self) -> Size {
-  claim result >= @held()
-
-  @limit - @backlog.start
-}
-
 pub spec fn Stream.held(self) -> Int { @backlog.end - @backlog.start }
-
-// Lets the sender go further, if the window is smaller than `size`. Returns whether it may.
-pub fn Stream.widen_to(edit self, size: Size) -> Bool {
-  limit = min(@backlog.start + size, max_position)
-  if limit <= @limit { return false }
-  @limit = limit
-  true
-}
 
 // Takes the sender's bytes, leaving out those that the stream already has.
 pub fn Stream.write(edit self, at: Size, bytes: [u8]) fails Refusal {
@@ -145,4 +140,28 @@ pub fn Stream.resume_from(edit self, position: Size) fails Refusal {
   if position < @acked { fail :bad_position }
   @acknowledge(position)
   @cursor = position
+}
+
+pub fn Stream.want(edit self, position: Size) { @wanted = position }
+
+// Takes back the borrowed room that was promised to a connection that's gone.
+pub fn Stream.withdraw_promise(edit self) {
+  @wanted = 0
+  @limit = max(@backlog.end, min(@limit, @backlog.start + @reserve))
+}
+
+// Raises the limit as far as the stream's share allows, and repays what it no longer needs.
+// `available` is the part of the pool that no other stream has borrowed.
+pub fn Stream.rebalance(edit self, available: Memory) {
+  require @loan <= available
+  claim @loan <= max(old @loan, available / share_divisor)
+  claim @limit >= old @limit
+
+  // Even with an empty pool, a sender whose receiver has caught up may send more.
+  claim @limit >= min(@backlog.start + @reserve, max_position)
+
+  assured = @backlog.start + @reserve
+  fair = min(@wanted, assured + available / share_divisor)
+  @limit = max(@limit, min(max(assured, fair), max_position))
+  @loan = max(@limit - assured, 0)
 }

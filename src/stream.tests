@@ -1,7 +1,6 @@
 // A stream that has taken `text` from its sender, and sent it all to its receiver.
 fn relayed(text: Str) -> Stream {
-  var stream = Stream()
-  _ = stream.widen_to(10)
+  var stream = Stream(reserve: 10)
   stream.write(0, text)
   expect stream.next_segment() == :data(0, text.bytes)
   stream
@@ -70,10 +69,31 @@ test "a sender may repeat itself after its end marker, but can't add to it" {
 
 test "a sender can't pass its limit until the receiver has made room" {
   var stream = relayed("0123456789")
-  expect not stream.widen_to(10)
+  stream.want(100)
+  stream.rebalance(0)
   expect stream.write(9, "9a") fails :over_limit
 
   stream.acknowledge(1)
-  expect stream.widen_to(10) and stream.limit == 11
+  stream.rebalance(0)
+  expect stream.limit == 11
   stream.write(9, "9a")
+}
+
+test "a stream borrows only what it asks for, up to its share, and repays as it's confirmed" {
+  var stream = relayed("0123456789")
+  stream.rebalance(160)
+  expect stream.loan == 0
+
+  stream.want(14)
+  stream.rebalance(160)
+  expect stream.limit == 14 and stream.loan == 4
+
+  stream.want(100)
+  stream.rebalance(160)
+  expect stream.limit == 20 and stream.loan == 10
+
+  // Others have borrowed since, but what was promised stands.
+  stream.acknowledge(7)
+  stream.rebalance(16)
+  expect stream.limit == 20 and stream.loan == 3
 }

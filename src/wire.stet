@@ -9,7 +9,7 @@ pub const max_line_size = 128
 pub type Greeting = open | join(invitation: Token) | resume(token: Token, position: Size)
 
 // What it may say after that.
-pub type Message = segment(Segment) | ack(position: Size) | ping | bye
+pub type Message = segment(Segment) | ack(position: Size) | want(position: Size) | ping | bye
 
 // How much of a caller's own stream the relay has, and how far the caller may send.
 pub data Progress { received: Size, limit: Size }
@@ -39,6 +39,7 @@ pub fn parse_message<E>(line: [u8], read_bytes: fn(Size) -> List<u8> fails E) ->
     ["data", at, size] => :segment(:data(parse_number(at), read_bytes(parse_data_size(size))))
     ["end", at] => :segment(:end(parse_number(at)))
     ["ack", position] => :ack(parse_number(position))
+    ["want", position] => :want(parse_number(position))
     ["ping"] => :ping
     ["bye"] => :bye
     else => fail Refusal.bad_request

@@ -1,6 +1,6 @@
 // These tests run the real main on a simulated network and clock. With the default settings, each
 // stream has a reserve of 16384 bytes.
-import server/scenarios { checkpoint, close, send_sigterm, wait, write_bytes }
+import server/scenarios { checkpoint, close, send_sigterm, wait, write_bytes, write_bytes_until }
 
 with scenarios
 
@@ -233,6 +233,23 @@ test "senders that ask for more share the pool, and have to ask again after a re
 
     expect send("ann-2", "resume {tokens.ann} 0\n") == "resumed 0 16384\n"
     expect send("cat", "ping\n") == "ack 0 {16384 + (128 << 20) / 16}\n"
+  })
+}
+
+test "a caller whose download has stalled can still upload, and can be replaced" {
+  with_relay([], () => {
+    tokens = connect_pair()
+    _ = send("ann", "want 400000\n")
+    for at in 0..400_000 by 50_000 { _ = send("ann", "data {at} 50000\n{"x".repeat(50_000)}") }
+
+    // This returns without reading, so the relay's writes to bob stay blocked.
+    _ = write_bytes_until("bob", "data 0 4\nstop", 0s, _ => true)
+    expect receive("ann") == "data 0 4\nstop"
+
+    replay = send("bob-2", "resume {tokens.bob} 10\n")
+    expect replay.starts_with("resumed 4 16384\ndata 10 65536\n")
+    expect replay.count("x") == 399_990
+    expect write_bytes("bob", "", 1s).is_closed()
   })
 }
 

@@ -51,10 +51,18 @@ fn Backlog.append_to_one_block(edit self, bytes: [u8]) -> Int {
 
   filled = (@end - @base) % block_size
   piece = bytes.first_items(block_size - filled)
-  if filled == 0 { @blocks.push_back(piece) } else { @blocks[@blocks.size - 1].extend(piece) }
+  if filled == 0 { @blocks.push_back(empty_block()) }
+  @blocks[@blocks.size - 1].extend(piece)
   @end += piece.size
   @history = proof_only(@history + piece)
   piece.size
+}
+
+// A list that grew by itself could end up with nearly twice the room that it needs.
+fn empty_block() -> List<u8> {
+  var block = List<u8>()
+  block.reserve_exact(block_size)
+  block
 }
 
 pub fn Backlog.drop_before(edit self, position: Position) {

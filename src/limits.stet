@@ -1,6 +1,11 @@
 // The operator's limits, and how the memory is divided among streams.
 must not panic
 
+import ./backlog { block_size }
+
+// Each of a session's streams may waste two blocks, and the session has its own record.
+const session_overhead = 4 * block_size + 1024
+
 pub type Memory = Int where 0 <= it <= 1 << 40
 pub type SessionCount = Int where 1 <= it <= 100_000
 
@@ -21,3 +26,6 @@ pub fn Limits.reserve(self) -> Memory {
 
 // The other half is lent to the streams that ask for more.
 pub fn Limits.pool(self) -> Memory { @memory / 2 }
+
+// Roughly what the process needs for its sessions when they're all full.
+pub fn Limits.footprint(self) -> Size { @memory + @max_sessions * session_overhead }

@@ -2,6 +2,7 @@
 import cli
 import net
 import tasks
+import server/config
 import server/listener
 import ./limits { Limits, SessionCount }
 import ./relay { Relay, Sessions }
@@ -27,6 +28,14 @@ fn main() {
     max_sessions: options.max_sessions,
     max_sessions_per_address: options.max_sessions_per_address,
     max_absence: options.max_absence,
+  }
+
+  // Running out of memory later would lose bytes that the relay had acknowledged.
+  if not config.has_memory_for_growth(limits.footprint()) {
+    fail cli.invalid(
+      "relay",
+      "--memory-mib and --max-sessions need more memory than the process has",
+    )
   }
 
   with Sessions = Relay(limits) {

@@ -42,6 +42,13 @@ pub type Session {
     }
   }
 
+  // An end never goes back to an older connection.
+  claim every method except [end, incoming] {
+    every side: Side {
+      if (old self).end(side).holder is some(was) { @end(side).holder is some(now) and now >= was }
+    }
+  }
+
 pub fn Session.new(
   source: u64,
   take token: Token,
@@ -55,19 +62,29 @@ pub fn Session.new(
 
 fn Session.end(self, side: Side) -> edit End { @ends[Int(side)] }
 
+fn Session.incoming(self, side: Side) -> edit Stream { @end(side.other()).outgoing }
+
 pub fn Session.is_held_by(self, seat: Seat) -> Bool { @end(seat.side).holder == seat.connection }
 
 // Gives the second end its token. The answer may be lost on the way, so an invitation works until
 // that end first resumes, and only the latest token counts.
 pub fn Session.join(edit self, invitation: Token, take token: Token) fails Refusal {
-  claim succeeds == (@invitation.matches(invitation) and (old self).end(:joiner).holder is none)
+  claim succeeds == (@invitation == invitation and (old self).end(:joiner).holder is none)
   claim if fails { identical(self, old self) }
 
   if not @invitation.matches(invitation) or @end(:joiner).holder is not none { fail :unknown_token }
   @end(:joiner).token = token
 }
 
-fn End.accepts(self, token: Token) -> Bool { @token is some(own) and own.matches(token) }
+fn End.accepts(self, token: Token) -> Bool {
+  claim result == (@token == token)
+
+  @token is some(own) and own.matches(token)
+}
+
+fn End.yields_to(self, connection: ConnectionNumber) -> Bool {
+  if @holder is some(holder) { connection > holder } else { true }
+}
 
 fn Session.side_for(self, token: Token) -> Side? {
   if @end(:opener).accepts(token) { return :opener }
@@ -79,23 +96,22 @@ pub fn Session.resume(edit self, token: Token, position: Size, connection: Conne
     fails Refusal {
   // A refusal does no harm. In particular, it doesn't unseat the connection that's in place.
   claim if fails { identical(self, old self) }
+  claim succeeds
+    == ((old self).side_for(token) is some(side)
+      and (old self).end(side).yields_to(connection)
+      and (old self).incoming(side).acked <= position <= (old self).incoming(side).furthest)
   claim if succeeds {
-    before = (old self).end(result.side)
-    before.accepts(token)
-      and (before.holder is none or before.holder is some(was) and was < connection)
+    (old self).end(result.side).accepts(token)
+      and @end(result.side).holder == connection
+      and result.connection == connection
+      and @incoming(result.side).cursor == position
   }
-
-  claim if succeeds {
-    result.connection == connection and @end(result.side).holder == connection
-  }
-
-  claim if succeeds { @end(result.side.other()).outgoing.cursor == position }
 
   side = @side_for(token) else fail :unknown_token
 
   // A resume that was held up on an old connection mustn't unseat the caller's newer one.
-  if @end(side).holder is some(holder) and holder >= connection { fail :replaced }
-  @end(side.other()).outgoing.resume_from(position)
+  if not @end(side).yields_to(connection) { fail :replaced }
+  @incoming(side).resume_from(position)
   @end(side).outgoing.withdraw_promise()
   @end(side).holder = connection
   @end(side).presence = :connected
@@ -170,10 +186,20 @@ pub fn Session.handle(edit self, seat: Seat, message: Message) fails Refusal {
   claim if (old self).end(seat.side).holder != seat.connection { fails }
   claim if fails { identical(self, old self) }
 
+  // Bytes join their own sender's stream, and nothing else adds to either stream.
+  claim @incoming(seat.side).history() == (old self).incoming(seat.side).history()
+  claim if succeeds {
+    before = (old self).end(seat.side).outgoing.history()
+    @end(seat.side).outgoing.history() == match message {
+      :segment(:data(at, bytes)) => before + bytes[min(before.size - at, bytes.size)..]
+      else => before
+    }
+  }
+
   if not @is_held_by(seat) { fail :replaced }
   match message {
     :segment(segment) => @end(seat.side).write(segment)
-    :ack(position) => @end(seat.side.other()).outgoing.acknowledge(position)
+    :ack(position) => @incoming(seat.side).acknowledge(position)
     :want(position) => @end(seat.side).outgoing.want(position)
     :ping => @end(seat.side).is_owed_ack = true
     :bye if @is_done() => @end(seat.side).presence = :said_bye
@@ -193,18 +219,28 @@ fn End.write(edit self, segment: Segment) fails Refusal {
 // Returns what a connection is to be sent next. It's worked out from the state and never queued,
 // so a caller that doesn't read costs no more memory.
 pub fn Session.next_replies(edit self, seat: Seat) -> List<Reply> {
-  // Nor can it take anything that's meant for its successor.
+  // A connection that has been replaced can take nothing that's meant for its successor.
   claim if (old self).end(seat.side).holder != seat.connection {
     result.is_empty() and identical(self, old self)
+  }
+
+  // An end is only sent the next part of the other's stream, and is only told `done` when it is.
+  claim every reply in result {
+    incoming = (old self).incoming(seat.side)
+    match reply {
+      :segment(:data(at, bytes)) =>
+        at == incoming.cursor and appears_at(incoming.history(), bytes, at)
+      :segment(:end(at)) => incoming.is_ended and at == incoming.cursor == incoming.history().size
+      :done => @is_done()
+      else => reply is :ack(_)
+    }
   }
 
   if not @is_held_by(seat) { return [] }
   var replies = List<Reply>()
   if @end(seat.side).is_owed_ack { replies.push(:ack(@report_progress(seat.side))) }
 
-  if @end(seat.side.other()).outgoing.next_segment() is some(segment) {
-    replies.push(:segment(segment))
-  }
+  if @incoming(seat.side).next_segment() is some(segment) { replies.push(:segment(segment)) }
 
   if @is_done() and not replace(edit @end(seat.side).was_sent_done, true) { replies.push(:done) }
   replies

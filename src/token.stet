@@ -14,6 +14,8 @@ pub fn Token.random(session: SessionId) -> Token {
 
 // Use this in place of `==`, whose timing could give the secret away.
 pub fn Token.matches(self, other: Token) -> Bool {
+  claim result == (self == other)
+
   @session == other.session and sha256.constant_time_eq(@secret, other.secret)
 }
 

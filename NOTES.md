@@ -14,3 +14,16 @@
 5. The relay never holds more of our bytes than its memory allows. It pauses me, and never drops what it has acknowledged.
 6. Other sessions can slow mine down, but can't stop it.
 7. Nobody gets into my session without its token.
+
+## Other rules that a user would notice
+- An invitation can be used again until the second end first resumes, in case `joined` was lost. Each use cancels the token from the one before.
+- A connection is newer if the relay accepted it later. A resume that arrives late on an older one is refused with `replaced`.
+- The relay's `ack` means that the relay has the bytes. Only `done` says that the other end has them.
+- Where repeated bytes differ from those that the relay already took, the first ones stand, and there's no error.
+- A `data` message that a drop cuts short counts for nothing.
+- A caller's `ack` for a position that it had already passed is ignored, but a resume from there is refused.
+- A limit never falls during a connection. A drop or a resume takes back borrowed room that wasn't used, and forgets the `want`.
+- Room that other sessions free reaches a paused sender at the next message in its own session, which may be a `ping`.
+- An end that has never resumed counts as away from the moment of `open`. One absent end is enough for a session to expire.
+- A connection that's ended while a write to it is stalled is reset, with no `error` line.
+- A stream can carry 2^55 bytes, where its limit stops rising.

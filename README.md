@@ -1,3 +1,91 @@
 # Pipe that survives reconnects
 
-A TCP relay that keeps a two-way byte stream alive while either end drops and returns.
+A TCP relay that keeps a two-way byte stream alive while either end drops and returns, even halfway through closing. It keeps sessions in memory and speaks plain TCP, so across an untrusted network, put it behind a TLS tunnel or a VPN.
+
+    stet build
+    tmp/main --listen 127.0.0.1:9000
+
+| Option | Default | What it limits |
+|-|-|-|
+| `--memory-mib` | 256 | Unacknowledged bytes, for all sessions together |
+| `--max-sessions` | 4096 | Sessions at once |
+| `--max-sessions-per-address` | 1024 | Sessions opened by one address. Raise it behind a proxy |
+| `--max-absence` | 1h | How long an end may stay away before its session is dropped |
+
+## A conversation
+You can type this into any TCP client that ends lines with a bare LF. `>` is sent, `<` is received, and the names in capitals stand for tokens. Ann passes the invitation to Bob in some other way.
+
+    ann > open
+    ann < opened ANN INVITATION
+    ann > resume ANN 0
+    ann < resumed 0 16384
+    ann > data 0 6
+    ann > hello
+    ann < ack 6 16384
+    ann > end 6
+    ann < ack 7 16384
+    bob > join INVITATION
+    bob < joined BOB
+    bob > resume BOB 0
+    bob < resumed 0 16384
+    bob < data 0 6
+          (Bob's connection breaks after "hel", and he dials again.)
+    bob > resume BOB 3
+    bob < resumed 0 16384
+    bob < data 3 3
+    bob < lo
+    bob < end 6
+    ann < ack 7 16387
+    bob > ack 7
+    ann < ack 7 16390
+    bob > end 0
+    bob < ack 1 16384
+    ann < end 0
+    ann > ack 1
+    ann < done
+    bob < done
+    ann > bye
+    bob > bye
+
+## The protocol
+Each message is a line, and a `data` line is followed by exactly SIZE raw bytes. A position counts bytes from the start of one direction's stream. The end marker takes one position too, so a stream of 6 bytes is fully acknowledged at 7.
+
+| A caller sends | Meaning |
+|-|-|
+| `open` | Start a session. The answer is `opened TOKEN INVITATION`. |
+| `join INVITATION` | Get the second end's token. The answer is `joined TOKEN`. |
+| `resume TOKEN POSITION` | Take this end over, having received everything before POSITION, which is 0 the first time. The answer is `resumed RECEIVED LIMIT`. The messages above come before this one, and those below come after it. |
+| `data POSITION SIZE` | Up to 65536 bytes. They may overlap what the relay has, but can't leave a gap or go past LIMIT. |
+| `end POSITION` | My stream ends here. This may be repeated, and needs no room. |
+| `ack POSITION` | I have everything before POSITION, so the relay may forget it. |
+| `want POSITION` | I have bytes up to POSITION, so raise my LIMIT toward it as memory allows. |
+| `ping` | Send me an `ack`. A connection that's silent for 60 s is closed, and its session waits. |
+| `bye` | I've seen `done`. The session is freed when both ends have said so. |
+
+| The relay sends | Meaning |
+|-|-|
+| `data POSITION SIZE`, `end POSITION` | The next part of the other end's stream. |
+| `ack RECEIVED LIMIT` | The relay has your stream up to RECEIVED, and you may send up to LIMIT. At the limit you're paused, until another `ack` raises it. `resumed` says the same. |
+| `done` | Each end has acknowledged all of the other's stream. |
+| `error REASON` | The relay hangs up, and the request changed nothing. The reasons are `bad_request`, `busy`, `too_many_sessions`, `unknown_token`, `replaced`, `expired`, `bad_position`, `over_limit` and `not_done`. |
+
+Half of the memory is divided into a reserve for every stream that there could be, which is 16 KiB by default. The other half is a pool, where a sender that says `want` may borrow a 16th of what the others have left. Senders are paused by their limit, and not by leaving their sockets unread, because their acknowledgements still have to get through.
+
+## What's proved, and what's tested
+These are proved of the relay's state:
+- However a sender cuts up and repeats its bytes, its stream has them once and in order. The other end is only handed the next part of that stream, from where it resumed or last acknowledged.
+- The end marker comes right after the last byte, and nothing is added after it. `done` only comes when both markers have been acknowledged.
+- A session accepts a resume exactly when the token is that end's, the connection is newer than any that resumed that end before, and the position is between what the end acknowledged and what it was sent. A refused resume or message changes nothing.
+- A connection that has been replaced can't change its session or take data from it.
+- Unacknowledged bytes never exceed `--memory-mib`. Whenever a limit is worked out, the stream gets at least its reserve, whatever the others have borrowed.
+- Changing the state can't panic, short of counting 2^63 connections or sessions.
+
+These are only tested:
+- Parsing and writing the lines, and passing them between the sockets and the state.
+- That streams keep moving, that a close does finish, and that absent ends expire on time.
+- The listener's timeouts, and shutdown.
+
+The process's whole memory has only been measured by hand. With the default 256 MiB full, it took 282 MiB, and each open connection adds its buffers to that.
+
+## The code
+In src/, each of these builds on the one before: `backlog` keeps bytes by position, `stream` is one direction, `session` is two ends, and `relay` has all the sessions and the pool. `wire` has the lines, and `talk` serves a connection. test/run.stet has a whole client.

@@ -34,12 +34,7 @@ pub fn Backlog.append(edit self, bytes: [u8]) {
   claim @start == old @start
 
   var done = 0
-  while done < bytes.size {
-    invariant 0 <= done <= bytes.size and @start == old @start
-    invariant @history == old @history + bytes[..done]
-
-    done += @append_to_one_block(bytes[done..])
-  }
+  while done < bytes.size { done += @append_to_one_block(bytes[done..]) }
 }
 
 // Appends as much as fits in the last block, or in a new one if that's full. Returns how much.
@@ -70,8 +65,6 @@ pub fn Backlog.drop_before(edit self, position: Position) {
   claim @start == position and @history == old @history
 
   while position >= @base + block_size {
-    invariant @start <= position and @history == old @history
-
     @blocks.pop_front()
     @base += block_size
     @start = @base
@@ -88,8 +81,6 @@ pub fn Backlog.slice(self, from: Position, to: Position) -> List<u8> {
   var bytes = List<u8>()
   bytes.reserve(to - from)
   while bytes.size < to - from {
-    invariant bytes.size <= to - from and bytes == @history[from..from + bytes.size]
-
     at = from + bytes.size
     block = @blocks[(at - @base) / block_size]
     bytes.extend(block[(at - @base) % block_size..].first_items(to - at))

@@ -76,16 +76,16 @@ These are proved of the relay's state:
 - However a sender cuts up and repeats its bytes, its stream has them once and in order. The other end is only handed the next part of that stream, from where it resumed or last acknowledged.
 - The end marker comes right after the last byte, and nothing is added after it. `done` only comes when both markers have been acknowledged.
 - A session accepts a resume exactly when the token is that end's, the connection is newer than any that resumed that end before, and the position is between what the end acknowledged and what it was sent. A refused resume or message changes nothing.
-- A connection that has been replaced can't change its session or take data from it.
-- Unacknowledged bytes never exceed `--memory-mib`. Whenever a limit is worked out, the stream gets at least its reserve, whatever the others have borrowed.
+- A connection that has been replaced has every message refused, and is handed nothing more.
+- Unacknowledged bytes never exceed the memory that the relay was given. Whenever a limit is worked out, the stream gets at least its reserve, whatever the others have borrowed.
 - Changing the state can't panic, short of counting 2^63 connections or sessions.
 
 These are only tested:
-- Parsing and writing the lines, and passing them between the sockets and the state.
+- Reading the options, parsing and writing the lines, and passing them between each socket and its session.
 - That streams keep moving, that a close does finish, and that absent ends expire on time.
 - The listener's timeouts, and shutdown.
 
-The process's whole memory has only been measured by hand. With the default 256 MiB full, it took 282 MiB, and each open connection adds its buffers to that.
+The process's whole memory has only been measured by hand. With the default 256 MiB full, it took 283 MiB, and each open connection adds its buffers to that.
 
 ## The code
 In src/, each of these builds on the one before: `backlog` keeps bytes by position, `stream` is one direction, `session` is two ends, and `relay` has all the sessions and the pool. `wire` has the lines, and `talk` serves a connection. test/run.stet has a whole client.

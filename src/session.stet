@@ -236,6 +236,10 @@ pub fn Session.next_replies(edit self, seat: Seat) -> List<Reply> {
     }
   }
 
+  // No part is passed over without being sent.
+  claim @incoming(seat.side).cursor - (old self).incoming(seat.side).cursor
+    == result.sum(reply => positions_in(reply))
+
   if not @is_held_by(seat) { return [] }
   var replies = List<Reply>()
   if @end(seat.side).is_owed_ack { replies.push(:ack(@report_progress(seat.side))) }
@@ -244,4 +248,12 @@ pub fn Session.next_replies(edit self, seat: Seat) -> List<Reply> {
 
   if @is_done() and not replace(edit @end(seat.side).was_sent_done, true) { replies.push(:done) }
   replies
+}
+
+spec fn positions_in(reply: Reply) -> Int {
+  match reply {
+    :segment(:data(_, bytes)) => bytes.size
+    :segment(:end(_)) => 1
+    else => 0
+  }
 }

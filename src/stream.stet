@@ -43,6 +43,9 @@ pub type Stream {
   claim every method {
     if old @is_ended { @is_ended and @history() == (old self).history() }
   }
+  claim every method except [next_segment, acknowledge, resume_from] {
+    @acked == old @acked and @cursor == old @cursor and @furthest == old @furthest
+  }
 
 pub fn Stream.new(reserve: Memory) -> Stream { Stream { reserve, limit: reserve } }
 

@@ -59,7 +59,7 @@ Each message is a line, and a `data` line is followed by exactly SIZE raw bytes.
 | `end POSITION` | My stream ends here. This may be repeated, and needs no room. |
 | `ack POSITION` | I have everything before POSITION, so the relay may forget it. |
 | `want POSITION` | I have bytes up to POSITION, so raise my LIMIT toward it as memory allows. |
-| `ping` | Send me an `ack`. A connection that's silent for 60 s is closed, and its session waits. |
+| `ping` | Send me an `ack`. A connection that sends nothing for 60 s is closed, whatever it's being sent, and its session waits. |
 | `bye` | I've seen `done`. The session is freed when both ends have said so. |
 
 | The relay sends | Meaning |
@@ -89,3 +89,7 @@ The process's whole memory has only been measured by hand. With the default 256 
 
 ## The code
 In src/, each of these builds on the one before: `backlog` keeps bytes by position, `stream` is one direction, `session` is two ends, and `relay` has all the sessions and the pool. `wire` has the lines, and `talk` serves a connection. test/run.stet has a whole client.
+
+The gate leaves out slow/silence.stet, which takes a minute. Run it after a change to how `talk` reads:
+
+    stet build && PROGRAM=tmp/main PORT=9000 stet run slow/silence.stet

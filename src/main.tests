@@ -286,6 +286,38 @@ test "a silent connection is dropped after a minute, and a ping keeps one alive"
   })
 }
 
+// Bob falls silent between messages, in the middle of a line, or in the middle of his data.
+const last_words: [Str] = ["", "pi", "data 0 2\nx"]
+
+test "being sent bytes doesn't keep a silent connection alive, or put off its absence" {
+  with_relay(["--max-absence", "20s"], () => {
+    _ = connect_pair()
+    _ = send("bob", each(last_words))
+    for at in 0..3 {
+      wait(18s)
+      _ = send("ann", "data {at} 1\n!")
+      expect receive("bob") == "data {at} 1\n!"
+    }
+
+    wait(7s)
+    expect write_bytes("bob", "", 1s).is_closed()
+    wait(20s)
+    expect_error("ann", "", "expired")
+  })
+}
+
+test "a message that trickles in for minutes doesn't count as silence" {
+  with_relay([], () => {
+    _ = connect_pair()
+    for piece in ["da", "ta 0 2", "\n", "h"] {
+      expect send("ann", piece) == ""
+      wait(50s)
+    }
+
+    expect send("ann", "i") == "ack 2 16384\n"
+  })
+}
+
 test "a session expires when one end stays away, and the other end is told" {
   with_relay(["--max-absence", "20s"], () => {
     tokens = connect_pair()

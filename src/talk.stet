@@ -9,7 +9,11 @@ import ./stream { max_data_size }
 import ./token { Token }
 import ./wire { max_line_size }
 
+const max_silence = 60s
+
 pub const options: listener.Options = listener.Options {
+  idle_timeout: max_silence,
+  read_timeout: max_silence,
   shutdown_timeout: 4s,
   limits: tasks.Limits { cpu: :per_slice(10s), memory: 2 << 20 },
   files_per_connection: 0,
@@ -52,16 +56,40 @@ fn greet(edit connection: listener.Connection) -> (Token, Size) {
 }
 
 fn read_messages(edit connection: listener.Connection, seat: Seat) {
+  // The listener puts this timeout off while a caller is being sent bytes, so the other end could
+  // keep a silent one connected. wait_for_bytes counts only what the caller itself sends.
+  connection.idle_timeout = forever
   loop {
     connection.mark_idle()
+    wait_for_bytes(edit connection, seat, 1)
     line = connection.read_line_or(
       max_line_size,
       changes_to(seat.session),
       () => not Sessions.is_seated(seat),
     ) else fail Sessions.why_unseated(seat)
-    message = wire.parse_message(line, size => connection.read_exact(size))
+    message = wire.parse_message(line, size => {
+      wait_for_bytes(edit connection, seat, size)
+      connection.read_exact(size)
+    })
+
     Sessions.handle(seat, message)
     if message is :bye { return }
+  }
+}
+
+// Waits until `size` bytes can be read, unless the caller falls silent or loses its seat first.
+fn wait_for_bytes(edit connection: listener.Connection, seat: Seat, size: Size) {
+  while connection.buffered_size() < size {
+    event = connection.wait_for_more_input_or(
+      changes_to(seat.session),
+      max_silence,
+      () => not Sessions.is_seated(seat),
+    )
+    match event {
+      :input => {}
+      :condition_met => fail Sessions.why_unseated(seat)
+      :timed_out => fail listener.EndReason.idle
+    }
   }
 }
 

@@ -23,7 +23,7 @@
 - A `data` message that a drop cuts short counts for nothing.
 - A caller's `ack` for a position that it had already passed is ignored, but a resume from there is refused.
 - A limit never falls during a connection. A drop or a resume takes back borrowed room that wasn't used, and forgets the `want`.
-- Room that other sessions free reaches a paused sender at the next message in its own session, which may be a `ping`.
+- Room that my own session frees, as when the other end drops, is announced at once. Room that other sessions free reaches a paused sender at the next message in its own session, which may be a `ping`.
 - An end that has never resumed counts as away from the moment of `open`. One absent end is enough for a session to expire.
 - A connection that's ended while a write to it is stalled is reset, with no `error` line.
 - A stream can carry 2^55 bytes, where its limit stops rising.

@@ -236,6 +236,27 @@ test "senders that ask for more share the pool, and have to ask again after a re
   })
 }
 
+test "room that a drop frees is announced to the other end at once" {
+  with_relay([], () => {
+    _ = connect_pair()
+    (leaver, stayer) = each(("ann", "bob"), ("bob", "ann"))
+    expect send(leaver, "want 1000000000\n") == "ack 0 8404992\n"
+    expect send(stayer, "want 1000000000\n") == "ack 0 7880704\n"
+    close(leaver)
+    expect receive(stayer) == "ack 0 8404992\n"
+  })
+}
+
+test "so is room that a takeover frees" {
+  with_relay([], () => {
+    tokens = connect_pair()
+    (leaver, token, stayer) = each(("ann", tokens.ann, "bob"), ("bob", tokens.bob, "ann"))
+    for name in [leaver, stayer] { _ = send(name, "want 1000000000\n") }
+    expect send("newer", "resume {token} 0\n") == "resumed 0 16384\n"
+    expect receive(stayer) == "ack 0 8404992\n"
+  })
+}
+
 test "a caller whose download has stalled can still upload, and can be replaced" {
   with_relay([], () => {
     tokens = connect_pair()

@@ -135,6 +135,7 @@ pub fn Relay.leave(edit self, seat: Seat) {
   edit session = @sessions.get(seat.session) else return
   session.leave(seat, Clock.monotonic())
   settle(edit session, edit @lent, @limits.pool())
+  changes_to(seat.session).wake_all()
 }
 
 // Forgets each session that one of its ends has abandoned.

@@ -150,6 +150,8 @@ pub fn Session.rebalance(edit self, available: Memory) {
   require @loan() <= available
   claim @loan() <= available and @reserved() == (old self).reserved()
 
+  // The opener's share depends on the joiner's loan, so that has to be up to date first.
+  @end(:joiner).outgoing.repay()
   @end(:opener).rebalance(available - @end(:joiner).outgoing.loan)
   @end(:joiner).rebalance(available - @end(:opener).outgoing.loan)
 }

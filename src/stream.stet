@@ -153,6 +153,13 @@ pub fn Stream.withdraw_promise(edit self) {
   @limit = max(@backlog.end, min(@limit, @backlog.start + @reserve))
 }
 
+// Gives back the part of its loan that its limit no longer needs.
+pub fn Stream.repay(edit self) {
+  claim @loan <= old @loan
+
+  @loan = max(@limit - @backlog.start - @reserve, 0)
+}
+
 // Raises the limit as far as the stream's share allows, and repays what it no longer needs.
 // `available` is the part of the pool that no other stream has borrowed.
 pub fn Stream.rebalance(edit self, available: Memory) {

@@ -3,6 +3,7 @@ must not panic
 
 import ./limits { Memory }
 import ./refusal { Refusal }
+import ./rules { Party, View }
 import ./stream { Segment, Stream }
 import ./token { SessionId, Token }
 import ./wire { Message, Progress, Reply }
@@ -20,7 +21,7 @@ pub type ConnectionNumber = Int
 // A connection's place in a session. It's good until a newer connection resumes the same end.
 pub data Seat { session: SessionId, side: Side, connection: ConnectionNumber }
 
-type Presence = connected | away(since: MonotonicTime) | said_bye
+pub type Presence = connected | away(since: MonotonicTime) | said_bye
 
 type End {
   presence: Presence,
@@ -58,6 +59,22 @@ pub fn Session.new(
 ) -> Session {
   end = End { presence: :away(now), outgoing: Stream(reserve) }
   Session { source, invitation, ends: [End { ..end, token }, end] }
+}
+
+pub spec fn Session.seen_by(self, side: Side) -> View {
+  (me, peer) = if side is :opener { (@ends[0], @ends[1]) } else { (@ends[1], @ends[0]) }
+  View { source: @source, invitation: @invitation, me: me.party(), peer: peer.party() }
+}
+
+spec fn End.party(self) -> Party {
+  Party {
+    presence: @presence,
+    token: @token,
+    holder: @holder,
+    outgoing: @outgoing.flow(),
+    is_owed_ack: @is_owed_ack,
+    was_sent_done: @was_sent_done,
+  }
 }
 
 fn Session.end(self, side: Side) -> edit End { @ends[Int(side)] }
@@ -184,6 +201,15 @@ pub fn Session.is_over(self) -> Bool {
 }
 
 pub fn Session.handle(edit self, seat: Seat, message: Message) fails Refusal {
+  spec was = (old self).seen_by(seat.side)
+  claim if was.message_refusal(seat.connection, message) is some(why) {
+    fails why
+  } else {
+    succeeds
+  }
+
+  claim if succeeds { @seen_by(seat.side) == was.after_message(message) }
+
   // A connection that has been replaced can change nothing.
   claim if (old self).end(seat.side).holder != seat.connection { fails }
   claim if fails { identical(self, old self) }

@@ -7,6 +7,7 @@ must not panic
 import ./backlog { Backlog, Position, max_position }
 import ./limits { Memory }
 import ./refusal { Refusal }
+import ./rules { Flow }
 
 pub const max_data_size = 64 << 10
 
@@ -51,6 +52,20 @@ pub fn Stream.new(reserve: Memory) -> Stream { Stream { reserve, limit: reserve 
 
 // Every byte that the sender has contributed, in order.
 pub spec fn Stream.history(self) -> [u8] { @backlog.history }
+
+// All that there is to the stream, apart from its loan and how its bytes are stored.
+pub spec fn Stream.flow(self) -> Flow {
+  Flow {
+    bytes: @history(),
+    is_ended: @is_ended,
+    acked: @acked,
+    cursor: @cursor,
+    furthest: @furthest,
+    limit: @limit,
+    wanted: @wanted,
+    reserve: @reserve,
+  }
+}
 
 // How much the relay has taken from the sender.
 pub fn Stream.received(self) -> Size {

@@ -141,7 +141,7 @@ pub fn Relay.leave(edit self, seat: Seat) {
 // Forgets each session that one of its ends has abandoned.
 pub fn Relay.expire(edit self, now: MonotonicTime) {
   claim every id, session in old @sessions {
-    @sessions.has(id) != session.is_abandoned(now, @limits.max_absence)
+    @sessions.has(id) != session.seen_by(:opener).has_expired(now, @limits.max_absence)
   }
 
   max_absence = @limits.max_absence

@@ -78,3 +78,80 @@ pub spec fn View.after_message(self, message: Message) -> View {
 
   next
 }
+
+// Why a resume with this end's token is refused, or none if it has to be accepted.
+pub spec fn View.resume_refusal(self, position: Int, connection: Int) -> Refusal? {
+  if @me.holder is some(holder) and connection <= holder { return :replaced }
+  if @peer.outgoing.acked <= position <= @peer.outgoing.furthest { none } else { :bad_position }
+}
+
+pub spec fn View.after_resume(self, position: Int, connection: Int) -> View {
+  var next = self
+  next.me.presence = :connected
+  next.me.holder = connection
+  next.me.was_sent_done = false
+  next.me.outgoing = @me.outgoing.without_unused_room()
+  next.peer.outgoing.acked = position
+  next.peer.outgoing.cursor = position
+  next
+}
+
+pub spec fn View.after_leave(self, connection: Int, now: MonotonicTime) -> View {
+  if @me.holder != connection { return self }
+  var next = self
+  next.me.outgoing = @me.outgoing.without_unused_room()
+  if @me.presence is :connected { next.me.presence = :away(now) }
+  next
+}
+
+// How far the stream's own reserve reaches.
+spec fn Flow.assured_limit(self) -> Int { min(@acked, @bytes.size) + @reserve }
+
+spec fn Flow.without_unused_room(self) -> Flow {
+  Flow { ..self, wanted: 0, limit: max(@bytes.size, min(@limit, @assured_limit())) }
+}
+
+// An invitation stands until the joiner, whose view this is, first resumes.
+pub spec fn View.is_open_to(self, invitation: Token) -> Bool {
+  invitation == @invitation and @me.holder is none
+}
+
+pub spec fn View.after_join(self, token: Token) -> View {
+  View { ..self, me: Party { ..@me, token } }
+}
+
+// The opener's view of a new session. Both ends count as away, and the joiner has no token yet.
+pub spec fn opened(
+  source: u64,
+  token: Token,
+  invitation: Token,
+  reserve: Int,
+  now: MonotonicTime,
+) -> View {
+  outgoing = Flow {
+    bytes: [],
+    is_ended: false,
+    acked: 0,
+    cursor: 0,
+    furthest: 0,
+    limit: reserve,
+    wanted: 0,
+    reserve,
+  }
+
+  peer = Party {
+    presence: :away(now),
+    token: none,
+    holder: none,
+    outgoing,
+    is_owed_ack: false,
+    was_sent_done: false,
+  }
+
+  View { source, invitation, me: Party { ..peer, token }, peer }
+}
+
+pub spec fn View.has_expired(self, now: MonotonicTime, max_absence: Duration) -> Bool {
+  (@me.presence is :away(mine) and now - mine >= max_absence)
+    or (@peer.presence is :away(theirs) and now - theirs >= max_absence)
+}

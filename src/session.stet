@@ -57,6 +57,8 @@ pub fn Session.new(
   reserve: Memory,
   now: MonotonicTime,
 ) -> Session {
+  claim result.seen_by(:opener) == rules.opened(source, token, invitation, reserve, now)
+
   end = End { presence: :away(now), outgoing: Stream(reserve) }
   Session { source, invitation, ends: [End { ..end, token }, end] }
 }
@@ -64,6 +66,11 @@ pub fn Session.new(
 pub spec fn Session.seen_by(self, side: Side) -> View {
   (me, peer) = if side is :opener { (@ends[0], @ends[1]) } else { (@ends[1], @ends[0]) }
   View { source: @source, invitation: @invitation, me: me.party(), peer: peer.party() }
+}
+
+// The end that `token` was given to.
+pub spec fn Session.owner_of(self, token: Token) -> Side? {
+  if @ends[0].token == token { :opener } else if @ends[1].token == token { :joiner } else { none }
 }
 
 spec fn End.party(self) -> Party {
@@ -86,8 +93,9 @@ pub fn Session.is_held_by(self, seat: Seat) -> Bool { @end(seat.side).holder == 
 // Gives the second end its token. The answer may be lost on the way, so an invitation works until
 // that end first resumes, and only the latest token counts.
 pub fn Session.join(edit self, invitation: Token, take token: Token) fails Refusal {
-  claim succeeds == (@invitation == invitation and (old self).end(:joiner).holder is none)
-  claim if fails { identical(self, old self) }
+  spec was = (old self).seen_by(:joiner)
+  claim if was.is_open_to(invitation) { succeeds } else { fails :unknown_token }
+  claim if fails { identical(self, old self) } else { @seen_by(:joiner) == was.after_join(token) }
 
   if not @invitation.matches(invitation) or @end(:joiner).holder is not none { fail :unknown_token }
   @end(:joiner).token = token
@@ -113,15 +121,17 @@ pub fn Session.resume(edit self, token: Token, position: Size, connection: Conne
     fails Refusal {
   // A refusal does no harm. In particular, it doesn't unseat the connection that's in place.
   claim if fails { identical(self, old self) }
-  claim succeeds
-    == ((old self).side_for(token) is some(side)
-      and (old self).end(side).yields_to(connection)
-      and (old self).incoming(side).acked <= position <= (old self).incoming(side).furthest)
-  claim if succeeds {
-    (old self).end(result.side).accepts(token)
-      and @end(result.side).holder == connection
-      and result.connection == connection
-      and @incoming(result.side).cursor == position
+  claim if (old self).owner_of(token) is some(owner) {
+    was = (old self).seen_by(owner)
+    if was.resume_refusal(position, connection) is some(why) {
+      fails why
+    } else {
+      succeeds
+        and result == Seat { session: token.session, side: owner, connection }
+        and @seen_by(owner) == was.after_resume(position, connection)
+    }
+  } else {
+    fails :unknown_token
   }
 
   side = @side_for(token) else fail :unknown_token
@@ -138,6 +148,7 @@ pub fn Session.resume(edit self, token: Token, position: Size, connection: Conne
 
 // Notes that a connection has ended.
 pub fn Session.leave(edit self, seat: Seat, now: MonotonicTime) {
+  claim @seen_by(seat.side) == (old self).seen_by(seat.side).after_leave(seat.connection, now)
   claim if (old self).end(seat.side).holder != seat.connection { identical(self, old self) }
 
   if not @is_held_by(seat) { return }
@@ -147,6 +158,8 @@ pub fn Session.leave(edit self, seat: Seat, now: MonotonicTime) {
 }
 
 pub fn Session.is_abandoned(self, now: MonotonicTime, max_absence: Duration) -> Bool {
+  claim result == @seen_by(:opener).has_expired(now, max_absence)
+
   @ends.any(end => end.presence is :away(since) and now - since >= max_absence)
 }
 

@@ -3,9 +3,9 @@
 // Only claims use this. Each rule gives the whole of the session afterward, so whatever it doesn't
 // mention stays as it was. It calls none of the code that it judges, and has to stay that way.
 import ./refusal { Refusal }
-import ./session { Presence }
+import ./session { Presence, Side }
 import ./token { Token }
-import ./wire { Message }
+import ./wire { Message, Progress, Reply }
 
 // One direction of a pipe.
 pub spec data Flow {
@@ -30,7 +30,7 @@ pub spec data Party {
 }
 
 // A whole session, seen from one of its ends.
-pub spec data View { source: u64, invitation: Token, me: Party, peer: Party }
+pub spec data View { side: Side, source: u64, invitation: Token, me: Party, peer: Party }
 
 pub spec fn Flow.is_delivered(self) -> Bool { @is_ended and @acked == @bytes.size + 1 }
 
@@ -148,10 +148,93 @@ pub spec fn opened(
     was_sent_done: false,
   }
 
-  View { source, invitation, me: Party { ..peer, token }, peer }
+  View { side: :opener, source, invitation, me: Party { ..peer, token }, peer }
 }
 
 pub spec fn View.has_expired(self, now: MonotonicTime, max_absence: Duration) -> Bool {
   (@me.presence is :away(mine) and now - mine >= max_absence)
     or (@peer.presence is :away(theirs) and now - theirs >= max_absence)
+}
+
+// How many positions the stream has, counting its end marker.
+spec fn Flow.size(self) -> Int {
+  @bytes.size + if @is_ended { 1 } else { 0 }
+}
+
+// Where the receiver's next segment ends. It's the cursor if there's nothing to send.
+spec fn Flow.next_cursor(self) -> Int {
+  if @cursor < @bytes.size { min(@cursor + 65_536, @bytes.size) } else { @size() }
+}
+
+spec fn Flow.continues_with(self, reply: Reply) -> Bool {
+  match reply {
+    :segment(:data(at, bytes)) =>
+      at == @cursor < @bytes.size and bytes == @bytes[at..@next_cursor()]
+    :segment(:end(at)) => @is_ended and at == @cursor == @bytes.size
+    else => false
+  }
+}
+
+pub spec fn View.is_reported_by(self, progress: Progress) -> Bool {
+  progress.received == @me.outgoing.size() and progress.limit == @me.outgoing.limit
+}
+
+pub spec fn View.after_report(self) -> View {
+  View { ..self, me: Party { ..@me, is_owed_ack: false } }
+}
+
+// Whether these are exactly what the end is due: an `ack` if it's owed one, the next segment if
+// there is one, and `done` if that's news.
+pub spec fn View.is_due(self, replies: [Reply]) -> Bool {
+  acks = if @me.is_owed_ack { 1 } else { 0 }
+  segments = if @peer.outgoing.cursor < @peer.outgoing.size() { 1 } else { 0 }
+  dones = if @is_done() and not @me.was_sent_done { 1 } else { 0 }
+  replies.size == acks + segments + dones
+    and (acks == 0 or (replies[0] is :ack(progress) and @is_reported_by(progress)))
+    and (segments == 0 or @peer.outgoing.continues_with(replies[acks]))
+    and (dones == 0 or replies[acks + segments] is :done)
+}
+
+pub spec fn View.after_replies(self) -> View {
+  var next = @after_report()
+  next.me.was_sent_done = @me.was_sent_done or @is_done()
+  next.peer.outgoing.cursor = @peer.outgoing.next_cursor()
+  next.peer.outgoing.furthest = max(@peer.outgoing.furthest, @peer.outgoing.next_cursor())
+  next
+}
+
+// The room that the stream has beyond its reserve.
+pub spec fn Flow.loan(self) -> Int { max(@limit - @assured_limit(), 0) }
+
+// The limit that a sender is due, when the other streams have left `available` in the pool.
+spec fn Flow.fair_limit(self, available: Int) -> Int {
+  assured = @assured_limit()
+  min(max(assured, min(@wanted, assured + available / 16)), 1 << 55)
+}
+
+pub spec fn Party.after_borrowing(self, available: Int) -> Party {
+  limit = @outgoing.fair_limit(available)
+  if limit <= @outgoing.limit { return self }
+  Party { ..self, outgoing: Flow { ..@outgoing, limit }, is_owed_ack: true }
+}
+
+// Both ends borrow from what the other sessions have left, and the opener goes first.
+pub spec fn View.after_borrowing(self, available: Int) -> View {
+  var next = self
+  if @side is :opener {
+    next.me = @me.after_borrowing(available - @peer.outgoing.loan())
+  }
+
+  next.peer = @peer.after_borrowing(available - next.me.outgoing.loan())
+  if @side is :joiner {
+    next.me = @me.after_borrowing(available - next.peer.outgoing.loan())
+  }
+
+  next
+}
+
+// Neither sender is kept waiting for room that it could have.
+pub spec fn View.has_its_share(self, available: Int) -> Bool {
+  @me.outgoing.limit >= @me.outgoing.fair_limit(available - @peer.outgoing.loan())
+    and @peer.outgoing.limit >= @peer.outgoing.fair_limit(available - @me.outgoing.loan())
 }

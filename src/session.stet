@@ -65,7 +65,7 @@ pub fn Session.new(
 
 pub spec fn Session.seen_by(self, side: Side) -> View {
   (me, peer) = if side is :opener { (@ends[0], @ends[1]) } else { (@ends[1], @ends[0]) }
-  View { source: @source, invitation: @invitation, me: me.party(), peer: peer.party() }
+  View { side, source: @source, invitation: @invitation, me: me.party(), peer: peer.party() }
 }
 
 // The end that `token` was given to.
@@ -179,6 +179,10 @@ pub spec fn Session.held(self) -> Int {
 pub fn Session.rebalance(edit self, available: Memory) {
   require @loan() <= available
   claim @loan() <= available and @reserved() == (old self).reserved()
+  claim every side: Side {
+    @seen_by(side) == (old self).seen_by(side).after_borrowing(available)
+      and @seen_by(side).has_its_share(available)
+  }
 
   // The opener's share depends on the joiner's loan, so that has to be up to date first.
   @end(:joiner).outgoing.repay()
@@ -188,6 +192,8 @@ pub fn Session.rebalance(edit self, available: Memory) {
 
 fn End.rebalance(edit self, available: Memory) {
   require @outgoing.loan <= available
+  claim @party() == (old self).party().after_borrowing(available)
+  claim @outgoing.loan == @outgoing.flow().loan() <= available
 
   limit = @outgoing.limit
   @outgoing.rebalance(available)
@@ -196,6 +202,9 @@ fn End.rebalance(edit self, available: Memory) {
 
 // Returns what an `ack` or a `resumed` has to say, so that the end is no longer owed one.
 pub fn Session.report_progress(edit self, side: Side) -> Progress {
+  claim @seen_by(side) == (old self).seen_by(side).after_report()
+  claim @seen_by(side).is_reported_by(result)
+
   edit end = @end(side)
   end.is_owed_ack = false
   Progress { received: end.outgoing.received(), limit: end.outgoing.limit }
@@ -260,6 +269,11 @@ fn End.write(edit self, segment: Segment) fails Refusal {
 // Returns what a connection is to be sent next. It's worked out from the state and never queued,
 // so a caller that doesn't read costs no more memory.
 pub fn Session.next_replies(edit self, seat: Seat) -> List<Reply> {
+  spec was = (old self).seen_by(seat.side)
+  claim if was.me.holder == seat.connection {
+    was.is_due(result) and @seen_by(seat.side) == was.after_replies()
+  }
+
   // A connection that has been replaced can take nothing that's meant for its successor.
   claim if (old self).end(seat.side).holder != seat.connection {
     result.is_empty() and identical(self, old self)

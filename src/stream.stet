@@ -170,7 +170,7 @@ pub fn Stream.withdraw_promise(edit self) {
 
 // Gives back the part of its loan that its limit no longer needs.
 pub fn Stream.repay(edit self) {
-  claim @loan <= old @loan
+  claim @loan <= old @loan and @loan == @flow().loan() and @flow() == (old self).flow()
 
   @loan = max(@limit - @backlog.start - @reserve, 0)
 }

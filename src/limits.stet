@@ -20,12 +20,17 @@ pub data Limits {
 // this, in equal parts for both streams of every session that there could be.
 pub fn Limits.reserve(self) -> Memory {
   claim result >= 1 and 2 * result * @max_sessions <= @memory / 2
+  claim 4 * (result + 1) * @max_sessions > @memory  // It's as large as that allows.
 
   @memory / (4 * @max_sessions)
 }
 
 // The other half is lent to the streams that ask for more.
-pub fn Limits.pool(self) -> Memory { @memory / 2 }
+pub fn Limits.pool(self) -> Memory {
+  claim 0 <= @memory - 2 * result <= 1
+
+  @memory / 2
+}
 
 // Roughly what the process needs for its sessions when they're all full.
 pub fn Limits.footprint(self) -> Size { @memory + @max_sessions * session_overhead }

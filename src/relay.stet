@@ -6,7 +6,8 @@ must only panic explicitly
 import tasks
 import ./limits { Limits, Memory }
 import ./refusal { Refusal }
-import ./session { ConnectionNumber, Seat, Session }
+import ./rules { View }
+import ./session { ConnectionNumber, Seat, Session, Side }
 import ./token { SessionId, Token }
 import ./wire { Message, Progress, Reply }
 
@@ -36,6 +37,29 @@ pub type Relay {
   claim every id, _ in @sessions { Int(id) <= @opened_count }
   claim every _, session in @sessions { session.reserved() == 2 * @limits.reserve() }
   claim @lent == @sessions.values().sum(session => session.loan()) <= @limits.pool()
+  // Whatever the other sessions do, each stream has room for its reserve.
+  claim every _, session in @sessions { session.is_settled() }
+
+  // The limits never change, and no number is given out twice.
+  claim every method {
+    @limits == old @limits
+      and @opened_count >= old @opened_count
+      and @connection_count >= old @connection_count
+  }
+
+// Whether every session but one is just as it was, and no other has come or gone.
+spec fn Relay.differs_only_in(self, id: SessionId, was: Relay) -> Bool {
+  every other: SessionId {
+    other == id or identical(@sessions.get(other), was.sessions.get(other))
+  }
+}
+
+spec fn Relay.seen_by(self, id: SessionId, side: Side) -> View? {
+  if @sessions.get(id) is some(session) { session.seen_by(side) } else { none }
+}
+
+// The part of the pool that no other session has borrowed.
+spec fn Relay.left_for(self, session: Session) -> Int { @limits.pool() - @lent + session.loan() }
 
 pub proof fn holds_no_more_than_its_memory(relay: Relay) {
   claim relay.sessions.values().sum(session => session.held()) <= relay.limits.memory
@@ -58,6 +82,7 @@ pub fn changes_to(id: SessionId) -> tasks.Notify { session_changed.derive(Int(id
 
 pub fn Relay.number_connection(edit self) -> ConnectionNumber {
   claim result == @connection_count > old @connection_count
+  claim identical(@sessions, old @sessions)
 
   @connection_count += 1
   @connection_count
@@ -113,6 +138,23 @@ pub fn Relay.why_unseated(self, seat: Seat) -> Refusal {
 pub fn Relay.handle(edit self, seat: Seat, message: Message) fails Refusal {
   claim if not (old self).is_seated(seat) { fails }
   claim if fails { identical(self, old self) }
+  claim @differs_only_in(seat.session, old self)
+  claim if (old @sessions).get(seat.session) is some(session) {
+    was = session.seen_by(seat.side)
+    if was.message_refusal(seat.connection, message) is some(why) {
+      fails why
+    } else {
+      next = was.after_message(message).after_borrowing((old self).left_for(session))
+      succeeds
+        and if next.is_over() {
+          not @sessions.has(seat.session)
+        } else {
+          @seen_by(seat.session, seat.side) == next
+        }
+    }
+  } else {
+    fails :expired
+  }
 
   edit session = @sessions.get(seat.session) else fail :expired
   session.handle(seat, message)
@@ -126,6 +168,15 @@ pub fn Relay.handle(edit self, seat: Seat, message: Message) fails Refusal {
 
 // Returns none if there's nothing to send.
 pub fn Relay.next_replies(edit self, seat: Seat) -> List<Reply>? {
+  claim @differs_only_in(seat.session, old self)
+  claim result is not some([])
+  claim if (old self).seen_by(seat.session, seat.side) is some(was)
+      and was.me.holder == seat.connection {
+    was.is_due(result else []) and @seen_by(seat.session, seat.side) == was.after_replies()
+  } else {
+    result is none and identical(self, old self)
+  }
+
   edit session = @sessions.get(seat.session) else return none
   replies = session.next_replies(seat)
   if replies.is_empty() { none } else { replies }
@@ -158,7 +209,11 @@ pub fn Relay.expire(edit self, now: MonotonicTime) {
 fn settle(edit session: Session, edit lent: Memory, pool: Memory) {
   require session.loan() <= lent <= pool
   claim lent <= pool and lent - session.loan() == old lent - (old session).loan()
-  claim session.reserved() == (old session).reserved()
+  claim session.reserved() == (old session).reserved() and session.is_settled()
+  claim every side: Side {
+    session.seen_by(side)
+      == (old session).seen_by(side).after_borrowing(pool - old lent + (old session).loan())
+  }
 
   lent_to_others = lent - session.loan()
   session.rebalance(pool - lent_to_others)

@@ -38,6 +38,9 @@ pub spec fn View.is_done(self) -> Bool {
   @me.outgoing.is_delivered() and @peer.outgoing.is_delivered()
 }
 
+// Whether both ends have said `bye`.
+pub spec fn View.is_over(self) -> Bool { @me.presence is :said_bye and @peer.presence is :said_bye }
+
 // Why a message on this connection is refused, or none if it has to be accepted.
 pub spec fn View.message_refusal(self, connection: Int, message: Message) -> Refusal? {
   if @me.holder != connection { return :replaced }
@@ -207,7 +210,7 @@ pub spec fn View.after_replies(self) -> View {
 pub spec fn Flow.loan(self) -> Int { max(@limit - @assured_limit(), 0) }
 
 // The limit that a sender is due, when the other streams have left `available` in the pool.
-spec fn Flow.fair_limit(self, available: Int) -> Int {
+pub spec fn Flow.fair_limit(self, available: Int) -> Int {
   assured = @assured_limit()
   min(max(assured, min(@wanted, assured + available / 16)), 1 << 55)
 }

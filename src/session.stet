@@ -43,6 +43,11 @@ pub type Session {
     }
   }
 
+  claim @ends[0].outgoing.reserve == @ends[1].outgoing.reserve
+  claim every method except [end, incoming, rebalance] {
+    @loan() == (old self).loan() and @reserved() == (old self).reserved()
+  }
+
   // An end never goes back to an older connection.
   claim every method except [end, incoming] {
     every side: Side {
@@ -169,6 +174,14 @@ pub spec fn Session.reserved(self) -> Int {
   @end(:opener).outgoing.reserve + @end(:joiner).outgoing.reserve
 }
 
+// Whether each stream may use the whole of its reserve, and has borrowed no more than it needs.
+pub spec fn Session.is_settled(self) -> Bool { @ends[0].is_settled() and @ends[1].is_settled() }
+
+spec fn End.is_settled(self) -> Bool {
+  flow = @outgoing.flow()
+  flow.limit >= flow.fair_limit(0) and @outgoing.loan == flow.loan()
+}
+
 pub spec fn Session.held(self) -> Int {
   claim result <= @reserved() + @loan()
 
@@ -178,7 +191,7 @@ pub spec fn Session.held(self) -> Int {
 // `available` is the part of the pool that no other session has borrowed.
 pub fn Session.rebalance(edit self, available: Memory) {
   require @loan() <= available
-  claim @loan() <= available and @reserved() == (old self).reserved()
+  claim @loan() <= available and @reserved() == (old self).reserved() and @is_settled()
   claim every side: Side {
     @seen_by(side) == (old self).seen_by(side).after_borrowing(available)
       and @seen_by(side).has_its_share(available)
@@ -203,7 +216,7 @@ fn End.rebalance(edit self, available: Memory) {
 // Returns what an `ack` or a `resumed` has to say, so that the end is no longer owed one.
 pub fn Session.report_progress(edit self, side: Side) -> Progress {
   claim @seen_by(side) == (old self).seen_by(side).after_report()
-  claim @seen_by(side).is_reported_by(result)
+  claim @seen_by(side).is_reported_by(result) and @is_settled() == (old self).is_settled()
 
   edit end = @end(side)
   end.is_owed_ack = false

@@ -90,6 +90,24 @@ pub fn Relay.number_connection(edit self) -> ConnectionNumber {
 
 // Starts a session. Returns the caller's token, and an invitation for the other end.
 pub fn Relay.open(edit self, source: u64) -> (Token, Token) fails Refusal {
+  spec opened_by_source = (old @sessions).values().count(session => session.source == source)
+  claim if old @sessions.size < @limits.max_sessions
+      and opened_by_source < @limits.max_sessions_per_address {
+    succeeds
+  } else {
+    fails :too_many_sessions and identical(self, old self)
+  }
+
+  claim if succeeds {
+    id = result.0.session
+    result.1.session == id
+      and not (old @sessions).has(id)
+      and @differs_only_in(id, old self)
+      and any Clock.monotonic() returned now {
+        @seen_by(id, :opener) == rules.opened(source, result.0, result.1, @limits.reserve(), now)
+      }
+  }
+
   from_source = @sessions.count((_, session) => session.source == source)
   if @sessions.size >= @limits.max_sessions or from_source >= @limits.max_sessions_per_address {
     fail :too_many_sessions
@@ -105,6 +123,16 @@ pub fn Relay.open(edit self, source: u64) -> (Token, Token) fails Refusal {
 
 // Trades an invitation for the second end's token.
 pub fn Relay.join(edit self, invitation: Token) -> Token fails Refusal {
+  claim @differs_only_in(invitation.session, old self)
+  claim if (old self).seen_by(invitation.session, :joiner) is some(was)
+      and was.is_open_to(invitation) {
+    succeeds
+      and result.session == invitation.session
+      and @seen_by(invitation.session, :joiner) == was.after_join(result)
+  } else {
+    fails :unknown_token and identical(self, old self)
+  }
+
   edit session = @sessions.get(invitation.session) else fail :unknown_token
   token = Token.random(invitation.session)
   session.join(invitation, token)
@@ -119,6 +147,22 @@ pub fn Relay.resume(
   connection: ConnectionNumber,
 ) -> (Seat, Progress) fails Refusal {
   claim if fails { identical(self, old self) }
+  claim @differs_only_in(token.session, old self)
+  claim if (old @sessions).get(token.session) is some(session)
+      and session.owner_of(token) is some(side) {
+    was = session.seen_by(side)
+    if was.resume_refusal(position, connection) is some(why) {
+      fails why
+    } else {
+      next = was.after_resume(position, connection).after_borrowing((old self).left_for(session))
+      succeeds
+        and result.0 == Seat { session: token.session, side, connection }
+        and next.is_reported_by(result.1)
+        and @seen_by(token.session, side) == next.after_report()
+    }
+  } else {
+    fails :unknown_token
+  }
 
   edit session = @sessions.get(token.session) else fail :unknown_token
   seat = session.resume(token, position, connection)
@@ -128,6 +172,9 @@ pub fn Relay.resume(
 }
 
 pub fn Relay.is_seated(self, seat: Seat) -> Bool {
+  claim result
+    == (@seen_by(seat.session, seat.side) is some(view) and view.me.holder == seat.connection)
+
   @sessions.get(seat.session) is some(session) and session.is_held_by(seat)
 }
 
@@ -183,6 +230,16 @@ pub fn Relay.next_replies(edit self, seat: Seat) -> List<Reply>? {
 }
 
 pub fn Relay.leave(edit self, seat: Seat) {
+  claim @differs_only_in(seat.session, old self)
+  claim if (old @sessions).get(seat.session) is some(session) {
+    any Clock.monotonic() returned now {
+      left = session.seen_by(seat.side).after_leave(seat.connection, now)
+      @seen_by(seat.session, seat.side) == left.after_borrowing((old self).left_for(session))
+    }
+  } else {
+    identical(self, old self)
+  }
+
   edit session = @sessions.get(seat.session) else return
   session.leave(seat, Clock.monotonic())
   settle(edit session, edit @lent, @limits.pool())
@@ -194,6 +251,8 @@ pub fn Relay.expire(edit self, now: MonotonicTime) {
   claim every id, session in old @sessions {
     @sessions.has(id) != session.seen_by(:opener).has_expired(now, @limits.max_absence)
   }
+
+  claim every id, session in @sessions { identical((old @sessions).get(id), session) }
 
   max_absence = @limits.max_absence
   for id, session in @sessions {

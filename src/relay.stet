@@ -47,6 +47,22 @@ pub type Relay {
       and @connection_count >= old @connection_count
   }
 
+  // These hold whatever the rules say, and for any method that's added later. No stream loses a
+  // byte, and a session that hasn't expired only goes once both ends have all of their bytes.
+  claim every method except [expire] {
+    every id, session in old @sessions {
+      was = session.seen_by(:opener)
+      if @seen_by(id, :opener) is some(now) { now.keeps(was) } else { was.is_done() }
+    }
+  }
+
+  // A session's connections are woken whenever it changes in a way that they may need to hear of.
+  claim every method except [join, next_replies] {
+    every id, session in old @sessions {
+      identical(@sessions.get(id), session) or announce(id) called
+    }
+  }
+
 // Whether every session but one is just as it was, and no other has come or gone.
 spec fn Relay.differs_only_in(self, id: SessionId, was: Relay) -> Bool {
   every other: SessionId {
@@ -79,6 +95,8 @@ pub fn Relay.new(limits: Limits) -> Relay { Relay { limits } }
 
 // What a connection waits on, to hear of any change to its session.
 pub fn changes_to(id: SessionId) -> tasks.Notify { session_changed.derive(Int(id)) }
+
+fn announce(id: SessionId) { changes_to(id).wake_all() }
 
 pub fn Relay.number_connection(edit self) -> ConnectionNumber {
   claim result == @connection_count > old @connection_count
@@ -167,7 +185,7 @@ pub fn Relay.resume(
   edit session = @sessions.get(token.session) else fail :unknown_token
   seat = session.resume(token, position, connection)
   settle(edit session, edit @lent, @limits.pool())
-  changes_to(seat.session).wake_all()
+  announce(seat.session)
   (seat, session.report_progress(seat.side))
 }
 
@@ -206,7 +224,7 @@ pub fn Relay.handle(edit self, seat: Seat, message: Message) fails Refusal {
   edit session = @sessions.get(seat.session) else fail :expired
   session.handle(seat, message)
   settle(edit session, edit @lent, @limits.pool())
-  changes_to(seat.session).wake_all()
+  announce(seat.session)
   if session.is_over() {
     @lent -= session.loan()
     @sessions.swap_remove(seat.session)
@@ -243,7 +261,7 @@ pub fn Relay.leave(edit self, seat: Seat) {
   edit session = @sessions.get(seat.session) else return
   session.leave(seat, Clock.monotonic())
   settle(edit session, edit @lent, @limits.pool())
-  changes_to(seat.session).wake_all()
+  announce(seat.session)
 }
 
 // Forgets each session that one of its ends has abandoned.
@@ -256,7 +274,11 @@ pub fn Relay.expire(edit self, now: MonotonicTime) {
 
   max_absence = @limits.max_absence
   for id, session in @sessions {
-    if session.is_abandoned(now, max_absence) { changes_to(id).wake_all() }
+    invariant every seen, each in @sessions {
+      _rest.has(seen) or not each.is_abandoned(now, max_absence) or announce(seen) called
+    }
+
+    if session.is_abandoned(now, max_absence) { announce(id) }
   }
 
   @sessions.retain((_, session) => not session.is_abandoned(now, max_absence))
@@ -269,6 +291,8 @@ fn settle(edit session: Session, edit lent: Memory, pool: Memory) {
   require session.loan() <= lent <= pool
   claim lent <= pool and lent - session.loan() == old lent - (old session).loan()
   claim session.reserved() == (old session).reserved() and session.is_settled()
+  claim session.seen_by(:opener).keeps((old session).seen_by(:opener))
+  claim session.is_over() == (old session).is_over()
   claim every side: Side {
     session.seen_by(side)
       == (old session).seen_by(side).after_borrowing(pool - old lent + (old session).loan())

@@ -241,3 +241,14 @@ pub spec fn View.has_its_share(self, available: Int) -> Bool {
   @me.outgoing.limit >= @me.outgoing.fair_limit(available - @peer.outgoing.loan())
     and @peer.outgoing.limit >= @peer.outgoing.fair_limit(available - @me.outgoing.loan())
 }
+
+// Whether the receiver has lost nothing since `was`, and nothing has come after an end marker.
+spec fn Flow.keeps(self, was: Flow) -> Bool {
+  was.bytes.is_prefix_of(@bytes)
+    and @acked >= was.acked
+    and (not was.is_ended or (@is_ended and @bytes == was.bytes))
+}
+
+pub spec fn View.keeps(self, was: View) -> Bool {
+  @me.outgoing.keeps(was.me.outgoing) and @peer.outgoing.keeps(was.peer.outgoing)
+}

@@ -48,6 +48,8 @@ pub type Session {
     @loan() == (old self).loan() and @reserved() == (old self).reserved()
   }
 
+  claim every method except [end, incoming] { @seen_by(:opener).keeps((old self).seen_by(:opener)) }
+
   // An end never goes back to an older connection.
   claim every method except [end, incoming] {
     every side: Side {
@@ -244,6 +246,7 @@ pub fn Session.handle(edit self, seat: Seat, message: Message) fails Refusal {
   }
 
   claim if succeeds { @seen_by(seat.side) == was.after_message(message) }
+  claim if @is_over() { (old self).seen_by(:opener).is_done() }
 
   // A connection that has been replaced can change nothing.
   claim if (old self).end(seat.side).holder != seat.connection { fails }

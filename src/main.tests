@@ -92,6 +92,28 @@ test "only an end's own token resumes it" {
   })
 }
 
+type Secret = no_session | unused | busy | ended
+
+test "a caller without a token is told the same, whatever the session holds" {
+  with_relay([], () => {
+    secret = each(Secret.all)
+    if secret is :unused { _ = open("ann") }
+    if secret is :busy | :ended {
+      _ = connect_pair()
+      _ = send("ann", "data 0 5\nhello")
+      _ = send("bob", "ack 2\n")
+    }
+
+    if secret is :ended { _ = send("ann", "end 5\n") }
+
+    guess = "1-{"00".repeat(16)}"
+    expect_error("eve", "join {guess}\n", "unknown_token")
+    for position in 0..8 {
+      expect_error("eve-{position}", "resume {guess} {position}\n", "unknown_token")
+    }
+  })
+}
+
 test "a newer connection takes over, and a late resume on an older one doesn't" {
   with_relay([], () => {
     tokens = connect_pair()

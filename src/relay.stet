@@ -126,6 +126,11 @@ pub fn Relay.open(edit self, source: u64) -> (Token, Token) fails Refusal {
       }
   }
 
+  // The token and the invitation are drawn separately.
+  claim if succeeds {
+    Token.random.calls.map(call => call.result) == [some(result.0), some(result.1)]
+  }
+
   from_source = @sessions.count((_, session) => session.source == source)
   if @sessions.size >= @limits.max_sessions or from_source >= @limits.max_sessions_per_address {
     fail :too_many_sessions
@@ -151,6 +156,10 @@ pub fn Relay.join(edit self, invitation: Token) -> Token fails Refusal {
     fails :unknown_token and identical(self, old self)
   }
 
+  claim if succeeds {
+    any Token.random(_) returned drawn { drawn == result }
+  }
+
   edit session = @sessions.get(invitation.session) else fail :unknown_token
   token = Token.random(invitation.session)
   session.join(invitation, token)
@@ -174,7 +183,8 @@ pub fn Relay.resume(
     } else {
       next = was.after_resume(position, connection).after_borrowing((old self).left_for(session))
       succeeds
-        and result.0 == Seat { session: token.session, side, connection }
+        and (result.0.session, result.0.side, result.0.connection)
+          == (token.session, side, connection)
         and next.is_reported_by(result.1)
         and @seen_by(token.session, side) == next.after_report()
     }

@@ -19,7 +19,12 @@ pub table Side.other(self) -> Side {
 pub type ConnectionNumber = Int
 
 // A connection's place in a session. It's good until a newer connection resumes the same end.
-pub data Seat { session: SessionId, side: Side, connection: ConnectionNumber }
+// Only this module can make one, so nobody has a seat who hasn't shown a token.
+pub type Seat {
+  pub readonly session: SessionId,
+  pub readonly side: Side,
+  pub readonly connection: ConnectionNumber,
+}
 
 pub type Presence = connected | away(since: MonotonicTime) | said_bye
 

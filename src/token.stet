@@ -9,6 +9,9 @@ pub type SessionId = distinct Int
 pub type Token { pub readonly session: SessionId, secret: List<u8> }
 
 pub fn Token.random(session: SessionId) -> Token {
+  claim result.session == session
+  claim any Random.bytes(size) returned drawn { size >= 16 and result.secret == drawn }
+
   Token { session, secret: Random.bytes(secret_size) }
 }
 

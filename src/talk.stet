@@ -7,7 +7,7 @@ import ./relay { Sessions, changes_to }
 import ./session { Seat }
 import ./stream { max_data_size }
 import ./token { Token }
-import ./wire { max_line_size }
+import ./wire { Reply, max_line_size }
 
 const max_silence = 60s
 
@@ -28,6 +28,16 @@ pub fn handle_connection(edit connection: listener.Connection) {
 unique type Occupant { seat: Seat } cleanup Sessions.leave(seat)
 
 fn converse(edit connection: listener.Connection) {
+  // A connection resumes once, as its caller asked, and with the number that it got on arrival.
+  claim before greet(_) { Sessions.number_connection.calls.size == 1 }
+  claim before Sessions.resume(token, position, number) {
+    Sessions.resume never called
+      and last greet returned asked
+      and asked == (token, position)
+      and last Sessions.number_connection returned given
+      and given == number
+  }
+
   number = Sessions.number_connection()
   (token, position) = greet(edit connection)
   (seat, progress) = Sessions.resume(token, position, number)
@@ -56,6 +66,16 @@ fn greet(edit connection: listener.Connection) -> (Token, Size) {
 }
 
 fn read_messages(edit connection: listener.Connection, seat: Seat) {
+  // Each message that's read goes to this seat's session once, as it was read.
+  claim before Sessions.handle(to, message) {
+    to == seat and last wire.parse_message returned parsed and parsed == message
+  }
+
+  claim after wire.parse_message returned _ { Sessions.handle called }
+  claim before wire.parse_message(_, _) {
+    wire.parse_message.calls.size == Sessions.handle.calls.size
+  }
+
   // The listener puts this timeout off while a caller is being sent bytes, so the other end could
   // keep a silent one connected. wait_for_bytes counts only what the caller itself sends.
   connection.idle_timeout = forever
@@ -94,10 +114,34 @@ fn wait_for_bytes(edit connection: listener.Connection, seat: Seat, size: Size) 
 }
 
 fn write_replies(socket: net.Conn, seat: Seat) {
-  while changes_to(seat.session).wait_for_item(() => Sessions.next_replies(seat)) is :ok(replies) {
+  // Each batch is written whole before the next is taken.
+  claim before net.write_counted(to, bytes, _) {
+    to == socket
+      and last await_replies(seat) returned some(replies)
+      and bytes == replies.flat_map(wire.encode)
+  }
+
+  claim before await_replies(_) {
+    await_replies.calls.size == net.write_counted.calls.size
+      and every net.write_counted(_, _, _) returned outcome { outcome.0 is :sent }
+  }
+
+  while await_replies(seat) is some(replies) {
     (outcome, _) = net.write_counted(socket, replies.flat_map(wire.encode), options.write_timeout)
     if outcome is not :sent { return }
   }
+}
+
+// Returns none once the task is canceled.
+fn await_replies(seat: Seat) -> List<Reply>? {
+  // It takes one batch at most. That the wait hands that batch on is only tested.
+  claim before Sessions.next_replies(asked) {
+    asked == seat and not Sessions.next_replies returned some(_)
+  }
+
+  :ok(replies) =
+    changes_to(seat.session).wait_for_item(() => Sessions.next_replies(seat)) else return none
+  replies
 }
 
 // The listener calls this whenever a connection ends, unless handle_connection returned normally.

@@ -71,6 +71,12 @@ fn read_messages(edit connection: listener.Connection, seat: Seat) {
     to == seat and last wire.parse_message returned parsed and parsed == message
   }
 
+  claim before Sessions.handle(_, message) {
+    if message is :segment(:data(_, bytes)) {
+      last listener.Connection.read_exact returned taken and taken == bytes
+    }
+  }
+
   claim after wire.parse_message returned _ { Sessions.handle called }
   claim before wire.parse_message(_, _) {
     wire.parse_message.calls.size == Sessions.handle.calls.size

@@ -24,6 +24,8 @@ pub type Reply =
   | error(Refusal)
 
 pub fn parse_greeting(line: [u8]) -> Greeting fails Refusal {
+  claim if succeeds { is_greeting(line.utf8_lossy().bytes.word_list(), result) }
+
   match line.utf8_lossy().words().list() {
     ["open"] => :open
     ["join", invitation] => :join(parse_token(invitation))
@@ -35,6 +37,8 @@ pub fn parse_greeting(line: [u8]) -> Greeting fails Refusal {
 // `read_bytes` fetches the bytes that follow a `data` line.
 pub fn parse_message<E>(line: [u8], read_bytes: fn(Size) -> List<u8> fails E) -> Message
     fails Refusal | E {
+  claim if succeeds { is_message(line.utf8_lossy().bytes.word_list(), result) }
+
   match line.utf8_lossy().words().list() {
     ["data", at, size] => :segment(:data(parse_number(at), read_bytes(parse_data_size(size))))
     ["end", at] => :segment(:end(parse_number(at)))
@@ -59,6 +63,15 @@ fn parse_data_size(word: Str) -> Size fails Refusal {
 }
 
 pub fn encode(reply: Reply) -> List<u8> {
+  claim match reply {
+    :segment(:data(at, bytes)) => result == with_numbers("data ", at, bytes.size) + bytes
+    :segment(:end(at)) => result == "end ".bytes + signed_decimal(at) + ['\n']
+    :ack(progress) => result == with_numbers("ack ", progress.received, progress.limit)
+    :resumed(progress) => result == with_numbers("resumed ", progress.received, progress.limit)
+    :done => result == "done\n"
+    :opened(_, _) | :joined(_) | :error(_) => true
+  }
+
   match reply {
     :opened(token, invitation) => line("opened {token.encode()} {invitation.encode()}")
     :joined(token) => line("joined {token.encode()}")
@@ -72,3 +85,29 @@ pub fn encode(reply: Reply) -> List<u8> {
 }
 
 fn line(text: Str) -> List<u8> { concat([text, "\n"]) }
+
+spec fn with_numbers(start: [u8], first: Int, second: Int) -> [u8] {
+  start + signed_decimal(first) + [' '] + signed_decimal(second) + ['\n']
+}
+
+// Whether the words of a line say this. They leave out which token it is.
+spec fn is_greeting(words: [List<u8>], greeting: Greeting) -> Bool {
+  match greeting {
+    :open => words is ["open"]
+    :join(_) => words is ["join", _]
+    :resume(_, position) =>
+      words is ["resume", _, number] and position == value_of_digits(number, 10)
+  }
+}
+
+// Whether the words of a line say this. They leave out the bytes that follow `data`.
+spec fn is_message(words: [List<u8>], message: Message) -> Bool {
+  match message {
+    :segment(:data(at, _)) => words is ["data", number, _] and at == value_of_digits(number, 10)
+    :segment(:end(at)) => words is ["end", number] and at == value_of_digits(number, 10)
+    :ack(position) => words is ["ack", number] and position == value_of_digits(number, 10)
+    :want(position) => words is ["want", number] and position == value_of_digits(number, 10)
+    :ping => words is ["ping"]
+    :bye => words is ["bye"]
+  }
+}

@@ -100,7 +100,11 @@ fn Session.end(self, side: Side) -> edit End { @ends[Int(side)] }
 
 fn Session.incoming(self, side: Side) -> edit Stream { @end(side.other()).outgoing }
 
-pub fn Session.is_held_by(self, seat: Seat) -> Bool { @end(seat.side).holder == seat.connection }
+pub fn Session.is_held_by(self, seat: Seat) -> Bool {
+  claim result == (@seen_by(seat.side).me.holder == seat.connection)
+
+  @end(seat.side).holder == seat.connection
+}
 
 // Gives the second end its token. The answer may be lost on the way, so an invitation works until
 // that end first resumes, and only the latest token counts.
@@ -177,6 +181,11 @@ pub fn Session.is_abandoned(self, now: MonotonicTime, max_absence: Duration) -> 
 
 pub fn Session.loan(self) -> Size { @end(:opener).outgoing.loan + @end(:joiner).outgoing.loan }
 
+// Other claims count on `loan`, so it's checked against the ends themselves.
+pub proof fn loan_is_both_streams(session: Session) {
+  claim session.loan() == session.ends[0].outgoing.loan + session.ends[1].outgoing.loan
+}
+
 pub spec fn Session.reserved(self) -> Int {
   @end(:opener).outgoing.reserve + @end(:joiner).outgoing.reserve
 }
@@ -232,11 +241,14 @@ pub fn Session.report_progress(edit self, side: Side) -> Progress {
 
 // Whether each end has confirmed all of the other's stream.
 pub fn Session.is_done(self) -> Bool {
+  claim result == @seen_by(:opener).is_done()
+
   @end(:opener).outgoing.is_delivered() and @end(:joiner).outgoing.is_delivered()
 }
 
 // Whether both ends know that it's done. Until then, one may come back to ask.
 pub fn Session.is_over(self) -> Bool {
+  claim result == @seen_by(:opener).is_over()
   claim if result { @is_done() }
 
   @end(:opener).presence is :said_bye and @end(:joiner).presence is :said_bye

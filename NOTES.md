@@ -14,6 +14,7 @@
 5. The relay never holds more of our bytes than its memory allows. It pauses me, and never drops what it has acknowledged.
 6. Other sessions can slow mine down, but can't stop it.
 7. Nobody gets into my session without its token.
+8. A request in another session never changes or ends mine.
 
 ## Other rules that a user would notice
 - An invitation can be used again until the second end first resumes, in case `joined` was lost. Each use cancels the token from the one before.
@@ -21,6 +22,7 @@
 - The relay's `ack` means that the relay has the bytes. Only `done` says that the other end has them.
 - Where repeated bytes differ from those that the relay already took, the first ones stand, and there's no error.
 - A `data` message that a drop cuts short counts for nothing.
+- Any byte from a caller, even part of a message, starts its 60 s of silence again.
 - A caller's `ack` for a position that it had already passed is ignored, but a resume from there is refused.
 - A limit never falls during a connection. A drop or a resume takes back borrowed room that wasn't used, and forgets the `want`.
 - Room that my own session frees, as when the other end drops, is announced at once. Room that other sessions free reaches a paused sender at the next message in its own session, which may be a `ping`.

@@ -72,23 +72,33 @@ Each message is a line, and a `data` line is followed by exactly SIZE raw bytes.
 Half of the memory is divided into a reserve for every stream that there could be, which is 16 KiB by default. The other half is a pool, where a sender that says `want` may borrow a 16th of what the others have left. Senders are paused by their limit, and not by leaving their sockets unread, because their acknowledgements still have to get through.
 
 ## What's proved, and what's tested
-These are proved of the relay's state:
-- However a sender cuts up and repeats its bytes, its stream has them once and in order. The other end is only handed the next part of that stream, from where it resumed or last acknowledged.
+These are proved of the relay's whole state, for each request that a connection can make of it:
+- However a sender cuts up and repeats its bytes, its stream has them once and in order. The other end is handed exactly the next part of that stream, from where it resumed or last acknowledged, with any `ack` or `done` that it's due.
 - The end marker comes right after the last byte, and nothing is added after it. `done` only comes when both markers have been acknowledged.
-- A session accepts a resume exactly when the token is that end's, the connection is newer than any that resumed that end before, and the position is between what the end acknowledged and what it was sent. A refused resume or message changes nothing.
+- A resume is accepted exactly when the token is that end's, the connection is newer than any that resumed that end before, and the position is between what the end acknowledged and what it was sent.
 - A connection that has been replaced has every message refused, and is handed nothing more.
-- Unacknowledged bytes never exceed the memory that the relay was given. Whenever a limit is worked out, the stream gets at least its reserve, whatever the others have borrowed.
+- Every `open`, `join`, resume and message is accepted or refused as src/rules.stet and the session limits say, and a refused one changes nothing. An accepted one, or a drop, changes its own session only as those rules say, and no other session at all.
+- A session only goes when both ends have said `bye`, which needs both streams to be delivered, or when an end has been away for `--max-absence`. Each check for expiry removes exactly those that are due.
+- Unacknowledged bytes never exceed the memory that the relay was given. Every stream has room for its reserve at all times, whatever the others have borrowed, up to position 2^55. After each message, resume or drop, both ends of that session have their share of the pool.
+- Each message, resume, drop or expiry that changes a session calls the one-line function that wakes its connections.
+- Each token and invitation has at least 16 random bytes, drawn for it alone. A wrong one is refused with `unknown_token`, whatever the session holds. Sessions aren't hidden altogether: a token shows how many were opened before it, and a limit shows how much of the pool is in use.
 - Changing the state can't panic, short of counting 2^63 connections or sessions.
 
-These are only tested:
-- Reading the options, parsing and writing the lines, and passing them between each socket and its session.
-- That streams keep moving, that a close does finish, and that absent ends expire on time.
-- The listener's timeouts, and shutdown.
+These are proved of a connection:
+- It resumes at most once, with the number that it got on arrival. It passes each message that it has parsed to its session once, with the bytes that it read. It writes each batch of replies whole before it takes the next, or else stops.
+- A line that's accepted is read as the command and the position that it spells. `data`, `end`, `ack`, `resumed` and `done` are written as the protocol says.
+
+The proofs take the language's libraries on trust, and don't follow bytes from one socket to the other. These are only tested:
+- Reading the options, which lines are accepted, the size on a `data` line, and how tokens and errors are spelled and sent.
+- That a writer which is woken gets its batch, that an ended connection counts as a drop, and so that streams keep moving and a close does finish.
+- That expiry is checked every second, the timeouts, and shutdown.
+
+Nothing checks that comparing tokens takes constant time. Whether the process has the memory that the options ask for is checked when it starts.
 
 The process's whole memory has only been measured by hand. With the default 256 MiB full, it took 283 MiB, and each open connection adds its buffers to that.
 
 ## The code
-In src/, each of these builds on the one before: `backlog` keeps bytes by position, `stream` is one direction, `session` is two ends, and `relay` has all the sessions and the pool. `wire` has the lines, and `talk` serves a connection. test/run.stet has a whole client.
+In src/, each of these builds on the one before: `backlog` keeps bytes by position, `stream` is one direction, `session` is two ends, and `relay` has all the sessions and the pool. `rules` says what each request does to a session, for the claims alone, so a change to the protocol goes there too. `wire` has the lines, and `talk` serves a connection. test/run.stet has a whole client.
 
 The gate leaves out slow/silence.stet, which takes a minute. Run it after a change to how `talk` reads:
 

@@ -89,7 +89,7 @@ These are proved of a connection:
 - A line that's accepted is read as the command and the position that it spells. `data`, `end`, `ack`, `resumed` and `done` are written as the protocol says.
 
 The proofs take the language's libraries on trust, and don't follow bytes from one socket to the other. These are only tested:
-- Reading the options, which lines are accepted, the size on a `data` line, and how tokens and errors are spelled and sent.
+- Reading the options, which lines are accepted, the size on a `data` line, how tokens are spelled, and sending errors and the answers to `open`, `join` and `resume`.
 - That a writer which is woken gets its batch, that an ended connection counts as a drop, and so that streams keep moving and a close does finish.
 - That expiry is checked every second, the timeouts, and shutdown.
 

@@ -91,7 +91,11 @@ proof fn held_is_covered(sessions: [Session], reserved: Int) {
   if not sessions.is_empty() { held_is_covered(sessions[..sessions.size - 1], reserved) }
 }
 
-pub fn Relay.new(limits: Limits) -> Relay { Relay { limits } }
+pub fn Relay.new(limits: Limits) -> Relay {
+  claim result.limits == limits and result.sessions.size == 0
+
+  Relay { limits }
+}
 
 // What a connection waits on, to hear of any change to its session.
 pub fn changes_to(id: SessionId) -> tasks.Notify { session_changed.derive(Int(id)) }

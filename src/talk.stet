@@ -21,13 +21,6 @@ pub const options: listener.Options = listener.Options {
 }
 
 pub fn handle_connection(edit connection: listener.Connection) {
-  converse(edit connection) catch Refusal(refusal) { connection.send(wire.encode(:error(refusal))) }
-}
-
-// However a connection ends, even in a panic, this starts the clock on its caller's absence.
-unique type Occupant { seat: Seat } cleanup Sessions.leave(seat)
-
-fn converse(edit connection: listener.Connection) {
   // A connection resumes once, as its caller asked, and with the number that it got on arrival.
   claim before greet(_) { Sessions.number_connection.calls.size == 1 }
   claim before Sessions.resume(token, position, number) {
@@ -38,6 +31,13 @@ fn converse(edit connection: listener.Connection) {
       and given == number
   }
 
+  converse(edit connection) catch Refusal(refusal) { connection.send(wire.encode(:error(refusal))) }
+}
+
+// However a connection ends, even in a panic, this starts the clock on its caller's absence.
+unique type Occupant { seat: Seat } cleanup Sessions.leave(seat)
+
+fn converse(edit connection: listener.Connection) {
   number = Sessions.number_connection()
   (token, position) = greet(edit connection)
   (seat, progress) = Sessions.resume(token, position, number)

@@ -2,55 +2,16 @@
 // and the remaining ones have to carry their streams through many broken connections.
 //
 // The program's path is in PROGRAM, and a free port is in PORT.
-import exec
 import net
 import settings
 import tasks
 import server/listener
+import ./client { ask, content, data_frame, dial, number, open_session, resume, send_up_to }
 
 const max_sessions = 4096
 const memory = 256 << 20
-const max_data_size = 65_536
 const live_sessions = 32
 const stream_size = 4 << 20
-
-// Each stream repeats the same 251 bytes, from a starting point of its own.
-const pattern: List<u8> = List.filled_by(max_data_size + 251, i => u8(i % 251))
-
-fn content(stream: Int, at: Int, size: Int) -> [u8] { pattern[(stream + at) % 251..][..size] }
-
-fn data_frame(stream: Int, at: Int, size: Int) -> List<u8> {
-  concat(["data {at} {size}\n", content(stream, at, size)])
-}
-
-fn number(word: Str) -> Int { word.to_int() else panic("the relay sent a bad number") }
-
-fn dial<R: Owned, E>(port: net.Port, talk: fn(edit listener.Connection) -> R fails E) -> R {
-  socket = net.connect("127.0.0.1", port)
-  var connection = listener.wrap_outgoing(socket.id(), 60s)
-  talk(edit connection)
-}
-
-fn ask(edit connection: listener.Connection, line: Str) -> Text {
-  connection.send("{line}\n")
-  connection.read_line(128).utf8_lossy()
-}
-
-// Returns the tokens of both ends.
-fn open_session(edit connection: listener.Connection) -> List<Text> {
-  opened = ask(edit connection, "open")
-  ["opened", token, invitation] = opened.words().list() else panic("no session was opened")
-  joined = ask(edit connection, "join {invitation}")
-  ["joined", other_token] = joined.words().list() else panic("the invitation was refused")
-  [token, other_token]
-}
-
-// Returns how much the relay has received, and the limit.
-fn resume(edit connection: listener.Connection, token: Str, position: Int) -> (Int, Int) {
-  answer = ask(edit connection, "resume {token} {position}")
-  ["resumed", received, limit] = answer.words().list() else panic("a resume was refused")
-  (number(received), number(limit))
-}
 
 // Sends all that the relay will take, and confirms nothing. Returns how much it sent.
 fn hoard(edit connection: listener.Connection, token: Str) -> Int {
@@ -65,14 +26,6 @@ fn hoard(edit connection: listener.Connection, token: Str) -> Int {
       ["data", _, size] => _ = connection.read_exact(number(size))
       else => panic("a line came out of turn: {line}")
     }
-  }
-}
-
-fn send_up_to(edit connection: listener.Connection, stream: Int, edit sent: Int, limit: Int) {
-  while sent < limit {
-    size = min(limit - sent, max_data_size)
-    connection.send(data_frame(stream, sent, size))
-    sent += size
   }
 }
 
@@ -129,17 +82,8 @@ fn run_caller(port: net.Port, token: Str, stream: Int) -> Int {
 }
 
 fn main() {
-  program = Env.get("PROGRAM") else panic("PROGRAM isn't set")
   port = settings.port("PORT") else panic("PORT isn't set")
-  command = exec.any_program(program, [
-    "--listen",
-    "127.0.0.1:{port}",
-    "--max-sessions-per-address",
-    "{max_sessions}",
-  ])
-  :started(server) = exec.start(command, exec.Start { output: :pipe, error: :inherit })
-    else panic("the relay didn't start")
-  if Exec.stream(server, :output)?.next() is none { panic("the relay didn't start") }
+  server = client.start_relay(port, ["--max-sessions-per-address", "{max_sessions}"])
 
   var tokens = List<Text>()
   dial(port, connection => {
@@ -157,5 +101,5 @@ fn main() {
   drops = tasks.map_index(2 * live_sessions, stream => run_caller(port, tokens[stream], stream))
   Console.print("{drops.size} streams survived {drops.sum()} drops, beside {held} stalled bytes")
 
-  if exec.stop(server, :term, 10s) is not :exited(0) { panic("the relay didn't stop cleanly") }
+  client.stop_relay(server)
 }

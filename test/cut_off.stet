@@ -1,0 +1,63 @@
+// Checks on real sockets that a connection which ends during a stalled download has been sent only
+// the other end's bytes. A scene's network never leaves a write half done, so it can't show this.
+//
+// The program's path is in PROGRAM, and a free port is in PORT.
+import net
+import settings
+import tasks
+import server/listener
+import ./client { content, dial, number, open_session, resume, send_up_to }
+
+// It's a stream's whole reserve, and more than the sockets hold.
+const stream_size = 4 << 20
+
+// Returns all that arrives until the relay hangs up.
+fn read_rest(edit connection: listener.Connection) -> List<u8> {
+  var output = List<u8>()
+  loop {
+    output.append(connection.read_some(1 << 20) catch :closed | :aborted { return output })
+  }
+}
+
+// Checks that `output` is the start of Ann's stream, which may stop anywhere. Only between
+// messages may `error` come, as the last line. Returns how much of the stream there is.
+fn check_output(output: [u8], error: Str) -> Int {
+  var rest = output, received = 0
+  while rest != error {
+    (line, some(after)) = rest.cut('\n') else break
+    ["data", at, size] = line.utf8_lossy().words().list() else panic("a line came out of turn")
+    bytes = after.first_items(number(size))
+    if number(at) != received or bytes != content(0, received, bytes.size) {
+      panic("Ann never sent this: {bytes.last_items(20).utf8_lossy()}")
+    }
+
+    received += bytes.size
+    rest = after[bytes.size..]
+  }
+
+  received
+}
+
+// Returns how much of Ann's stream reached Bob's first connection.
+fn cut_off(port: net.Port) -> Int {
+  tokens = dial(port, connection => open_session(edit connection))
+  dial(port, ann => dial(port, bob => {
+    _ = resume(edit ann, tokens[0], 0)
+    _ = resume(edit bob, tokens[1], 0)
+    var sent = 0
+    send_up_to(edit ann, 0, edit sent, stream_size)
+    ann.flush()
+    _ = tasks.sleep(1s)
+
+    _ = dial(port, newer => resume(edit newer, tokens[1], 0))
+    _ = tasks.sleep(200ms)
+    check_output(read_rest(edit bob), "error replaced\n")
+  }))
+}
+
+fn main() {
+  port = settings.port("PORT") else panic("PORT isn't set")
+  server = client.start_relay(port, ["--max-sessions", "16"])
+  if cut_off(port) == stream_size { panic("the download didn't stall") }
+  client.stop_relay(server)
+}

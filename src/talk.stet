@@ -31,6 +31,18 @@ pub fn handle_connection(edit connection: listener.Connection) {
       and given == number
   }
 
+  // Nothing can follow a write that was cut short, where it would pass for the other end's bytes.
+  // The listener and Net.write itself see to that, but Net.write's other forms don't.
+  claim never uses Net.write except [
+    Net.write,
+    listener.Connection.send,
+    listener.Connection.flush,
+    listener.Connection.read_line,
+    listener.Connection.read_line_or,
+    listener.Connection.read_exact,
+    listener.Connection.wait_for_more_input_or,
+  ]
+
   converse(edit connection) catch Refusal(refusal) { connection.send(wire.encode(:error(refusal))) }
 }
 

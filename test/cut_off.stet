@@ -11,6 +11,19 @@ import ./client { content, dial, number, open_session, resume, send_up_to }
 // It's a stream's whole reserve, and more than the sockets hold.
 const stream_size = 4 << 20
 
+const max_absence = 5s
+
+// Each way that the relay can come to send an error in a session.
+table Ending | error: Str {
+  takeover | "error replaced\n"
+  refusal | "error bad_position\n"
+  long_line | "error bad_request\n"
+  expiry | "error expired\n"
+}
+
+// Whether a socket has room for a few more bytes depends on how much its caller has read.
+const head_sizes: [Size] = [0, 20_000, 130_000]
+
 // Returns all that arrives until the relay hangs up.
 fn read_rest(edit connection: listener.Connection) -> List<u8> {
   var output = List<u8>()
@@ -38,8 +51,8 @@ fn check_output(output: [u8], error: Str) -> Int {
   received
 }
 
-// Returns how much of Ann's stream reached Bob's first connection.
-fn cut_off(port: net.Port) -> Int {
+// Returns how much of Ann's stream reached Bob, who reads `head_size` bytes before the ending.
+fn cut_off(port: net.Port, ending: Ending, head_size: Size) -> Int {
   tokens = dial(port, connection => open_session(edit connection))
   dial(port, ann => dial(port, bob => {
     _ = resume(edit ann, tokens[0], 0)
@@ -48,16 +61,28 @@ fn cut_off(port: net.Port) -> Int {
     send_up_to(edit ann, 0, edit sent, stream_size)
     ann.flush()
     _ = tasks.sleep(1s)
+    head = bob.read_exact(head_size)
 
-    _ = dial(port, newer => resume(edit newer, tokens[1], 0))
+    match ending {
+      :takeover => _ = dial(port, newer => resume(edit newer, tokens[1], 0))
+      :refusal => bob.send("ack {stream_size + 1}\n")
+      :long_line => bob.send("x".repeat(200))
+      :expiry => {
+        Net.close(ann.socket)
+        _ = tasks.sleep(max_absence + 1s)
+      }
+    }
+
+    bob.flush()
     _ = tasks.sleep(200ms)
-    check_output(read_rest(edit bob), "error replaced\n")
+    check_output(head + read_rest(edit bob), ending.error)
   }))
 }
 
 fn main() {
   port = settings.port("PORT") else panic("PORT isn't set")
-  server = client.start_relay(port, ["--max-sessions", "16"])
-  if cut_off(port) == stream_size { panic("the download didn't stall") }
+  server = client.start_relay(port, ["--max-sessions", "16", "--max-absence", "{max_absence}"])
+  sizes = tasks.map(Ending.all, ending => tasks.map(head_sizes, size => cut_off(port, ending, size)))
+  if sizes.flatten().all(size => size == stream_size) { panic("no download stalled") }
   client.stop_relay(server)
 }

@@ -59,7 +59,10 @@ fn converse(edit connection: listener.Connection) {
 
   // Writing has a task of its own, so that a stalled download doesn't hold up an upload.
   socket = connection.socket
-  tasks.cancel_when(() => read_messages(edit connection, seat), () => write_replies(socket, seat))
+  tasks.cancel_when(
+    () => read_messages(edit connection, seat),
+    () => tasks.idle_write_timeout(options.write_timeout, () => write_replies(socket, seat)),
+  )
 }
 
 // Hands out tokens until the caller asks to resume, and returns its token and position.
@@ -133,20 +136,19 @@ fn wait_for_bytes(edit connection: listener.Connection, seat: Seat, size: Size) 
 
 fn write_replies(socket: net.Conn, seat: Seat) {
   // Each batch is written whole before the next is taken.
-  claim before net.write_counted(to, bytes, _) {
+  claim before Net.write(to, bytes) {
     to == socket
       and last await_replies(seat) returned some(replies)
       and bytes == replies.flat_map(wire.encode)
   }
 
   claim before await_replies(_) {
-    await_replies.calls.size == net.write_counted.calls.size
-      and every net.write_counted(_, _, _) returned outcome { outcome.0 is :sent }
+    await_replies.calls.size == Net.write.calls.size
+      and every Net.write(_, _) returned outcome { outcome is :sent }
   }
 
   while await_replies(seat) is some(replies) {
-    (outcome, _) = net.write_counted(socket, replies.flat_map(wire.encode), options.write_timeout)
-    if outcome is not :sent { return }
+    if Net.write(socket, replies.flat_map(wire.encode)) is not :sent { return }
   }
 }
 

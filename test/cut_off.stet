@@ -15,10 +15,10 @@ const max_absence = 5s
 
 // Each way that the relay can come to send an error in a session.
 table Ending | error: Str {
-  takeover | "error replaced\n"
-  refusal | "error bad_position\n"
-  long_line | "error bad_request\n"
-  expiry | "error expired\n"
+  takeover   | "error replaced\n"
+  refusal    | "error bad_position\n"
+  long_line  | "error bad_request\n"
+  expiry     | "error expired\n"
 }
 
 // Whether a socket has room for a few more bytes depends on how much its caller has read.
@@ -82,7 +82,8 @@ fn cut_off(port: net.Port, ending: Ending, head_size: Size) -> Int {
 fn main() {
   port = settings.port("PORT") else panic("PORT isn't set")
   server = client.start_relay(port, ["--max-sessions", "16", "--max-absence", "{max_absence}"])
-  sizes = tasks.map(Ending.all, ending => tasks.map(head_sizes, size => cut_off(port, ending, size)))
+  sizes =
+    tasks.map(Ending.all, ending => tasks.map(head_sizes, size => cut_off(port, ending, size)))
   if sizes.flatten().all(size => size == stream_size) { panic("no download stalled") }
   client.stop_relay(server)
 }

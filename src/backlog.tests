@@ -1,3 +1,5 @@
+import tasks
+
 type Amount = Int where 0 <= it <= 3 * block_size
 type Step = append(Amount) | drop(Amount) | look(skip: Amount, size: Amount)
 
@@ -26,4 +28,16 @@ test "a backlog agrees with a plain list, and frees what it drops" (steps: List<
   }
 
   expect backlog.slice(start, all.size) == all[start..]
+}
+
+test "a backlog that's down to its last byte has given back the room for a burst" {
+  (count, burst) = (40, 8 << 20)
+  tasks.isolated(limits: tasks.Limits { memory: burst + (1 << 20) }, () => {
+    bytes = List.filled(64 << 10, u8(7))
+    var backlogs = List.filled(count, Backlog())
+    for edit backlog in backlogs {
+      while backlog.end < burst { backlog.append(bytes) }
+      backlog.drop_before(burst - 1)
+    }
+  })
 }

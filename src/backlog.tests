@@ -38,6 +38,7 @@ test "a backlog that's down to its last byte has given back the room for a burst
     for edit backlog in backlogs {
       while backlog.end < burst { backlog.append(bytes) }
       backlog.drop_before(burst - 1)
+      expect backlog.slice(burst - 1, burst) == [7]
     }
   })
 }

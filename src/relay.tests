@@ -1,3 +1,5 @@
+import tasks
+
 test "one address can't take every session" {
   var relay =
     Relay(Limits { memory: 1024, max_sessions: 3, max_sessions_per_address: 2, max_absence: 1h })
@@ -58,4 +60,38 @@ test "a sender that leaves keeps only what it used, and expiry repays that" {
 
   relay.expire(Clock.monotonic() + 1h)
   expect relay.lent == 0 and relay.sessions.size == 0
+}
+
+// Sends all that the relay will take from a sender that wants `wanted`, and returns its position.
+fn Relay.send_all(edit self, seat: Seat, from: Size, wanted: Size) -> Size {
+  @handle(seat, :want(wanted))
+  @handle(seat, :ping)
+  some([:ack(progress), ..]) = @next_replies(seat) else panic("a ping went unanswered")
+  for at in from..progress.limit by 65_536 {
+    @handle(seat, :segment(:data(at, List.filled(min(progress.limit - at, 65_536), u8(7)))))
+  }
+
+  progress.limit
+}
+
+test "whatever its streams have carried, a full relay fits the memory that's checked at startup" {
+  limits = Limits { ..tight, memory: 32 << 20, max_sessions: 256, max_sessions_per_address: 256 }
+  burst = 1_050_000  // It's just over a power of two, where a collection has the most spare room.
+  (unacked, ack_size) = each((0, 1 << 20), (1, 1 << 20), (1, 5000), (30_000, 100_000))
+  tasks.isolated(limits: tasks.Limits { memory: limits.footprint() }, () => {
+    var relay = Relay(limits), senders = List<(Seat, Size)>()
+    for _ in 0..limits.max_sessions {
+      (ann, bob) = relay.seat_pair()
+      for (sender, receiver) in [(ann, bob), (bob, ann)] {
+        sent = relay.send_all(sender, 0, burst)
+        while relay.next_replies(receiver) is not none {}
+        for at in 0..sent - unacked by ack_size { relay.handle(receiver, :ack(at)) }
+        relay.handle(receiver, :ack(sent - unacked))
+        senders.push((sender, sent))
+      }
+    }
+
+    for (sender, sent) in senders { _ = relay.send_all(sender, sent, sent + limits.memory) }
+    expect relay.lent > limits.pool() / 100 * 99
+  })
 }

@@ -15,7 +15,8 @@ pub type Backlog {
   pub readonly end: Position = 0,
   pub readonly history: ProofOnly<List<u8>> = proof_only([]),  // All that was ever appended.
   blocks: Deque<List<u8>> = Deque(),
-  base: Position = 0,  // Where the first block begins.
+  base: Position = 0,     // Where the first block begins.
+  most_blocks: Size = 0,  // The most that `blocks` has held since it last gave back its spare room.
 }
   claim @base <= @start <= @end and @end == @history.size
   claim @start < @base + block_size
@@ -47,6 +48,7 @@ fn Backlog.append_to_one_block(edit self, bytes: [u8]) -> Int {
   filled = (@end - @base) % block_size
   piece = bytes.first_items(block_size - filled)
   if filled == 0 { @blocks.push_back(empty_block()) }
+  @most_blocks = max(@most_blocks, @blocks.size)
   @blocks[@blocks.size - 1].extend(piece)
   @end += piece.size
   @history = proof_only(@history + piece)
@@ -71,7 +73,12 @@ pub fn Backlog.drop_before(edit self, position: Position) {
   }
 
   @start = position
-  if @start == @end { @blocks.shrink_to_fit() }
+
+  // Waiting until half have gone keeps the cost of moving the rest in step with the drops.
+  if @blocks.size <= @most_blocks / 2 {
+    @blocks.shrink_to_fit()
+    @most_blocks = @blocks.size
+  }
 }
 
 pub fn Backlog.slice(self, from: Position, to: Position) -> List<u8> {

@@ -97,8 +97,18 @@ fn read_messages(edit connection: listener.Connection, seat: Seat) {
     wire.parse_message.calls.size == Sessions.handle.calls.size
   }
 
-  // The listener puts this timeout off while a caller is being sent bytes, so the other end could
-  // keep a silent one connected. wait_for_bytes counts only what the caller itself sends.
+  // The listener puts its idle timeout off while a caller is being sent bytes, so the other end
+  // could keep a silent one connected. No read may rely on that timeout, and no scene would notice.
+  claim before listener.Connection.wait_for_more_input_or(from, _, timeout, _) {
+    from.idle_timeout == forever and timeout == 60s
+  }
+
+  claim before listener.Connection.read_line_or(from, _, _, _) {
+    from.idle_timeout == forever and from.buffered_size() > 0
+  }
+
+  claim before listener.Connection.read_exact(from, size) { from.buffered_size() >= size }
+
   connection.idle_timeout = forever
   loop {
     connection.mark_idle()

@@ -67,6 +67,21 @@ fn converse(edit connection: listener.Connection) {
 
 // Hands out tokens until the caller asks to resume, and returns its token and position.
 fn greet(edit connection: listener.Connection) -> (Token, Size) {
+  // Each request is passed on as it was read, and a session counts against its caller's address.
+  claim if succeeds {
+    last wire.parse_greeting returned asked and asked == :resume(result.0, result.1)
+  }
+
+  claim before Sessions.join(invitation) {
+    last wire.parse_greeting returned asked and asked == :join(invitation)
+  }
+
+  claim before Sessions.open(source) {
+    last wire.parse_greeting returned :open
+      and last listener.Connection.source returned address
+      and address == source
+  }
+
   loop {
     connection.mark_idle()
     match wire.parse_greeting(connection.read_line(max_line_size)) {

@@ -5,13 +5,17 @@
 - **Is the link to be encrypted?** The spec says TCP, so it's plain TCP. Whoever can read the traffic can read a token and take that end over.
 - **Should sessions survive a restart of the relay?** The spec speaks of the ends dropping, and of memory, so they don't.
 - **How long may an end stay away?** The spec doesn't say, but an abandoned session can't keep its memory forever. It's an hour unless the operator chooses otherwise.
+- **Should a download outlast a sender that has finished and left?** It doesn't. Once the sender has been away too long, the session expires even if the receiver is still reading, and what it hasn't been sent is lost. The alternative is to keep a session while its receiver makes progress.
+- **Should one caller be able to take every connection?** An Internet address gets half of them, but a private or local one, such as a tunnel's, can take them all by repeating one `join` on each. A returning caller is then told `busy`, which goes against rule 6. The alternatives are a cap for each address, which callers behind a tunnel would share, or a deadline for resuming.
+- **May a receiver pause for more than a minute?** Its connection is reset, even if it pings, and it has to resume. The alternative is to keep any caller that pings, which lets one that never reads hold its socket's buffers.
+- **Should a late `join` cancel a newer token?** It does, even on an older connection, so that caller has to join again. The alternative is to refuse it with `replaced`, as a late resume is.
 
 ## Rules that must always hold
 1. I receive the other side's bytes exactly once and in order, however often either of us drops.
 2. The end marker comes after the last byte, nothing follows it, and a close that a drop interrupted still finishes.
 3. A resume from an impossible position is refused, and my session is as it was.
 4. Once my newer connection takes over, my older one can add nothing.
-5. The relay never holds more of our bytes than its memory allows. It pauses me, and never drops what it has acknowledged.
+5. The relay never holds more of our bytes than its memory allows. It pauses me, and never drops what it has acknowledged, unless the session expires.
 6. Other sessions can slow mine down, but can't stop it.
 7. Nobody gets into my session without its token.
 8. A request in another session never changes or ends mine.
@@ -27,5 +31,6 @@
 - A limit never falls during a connection. A drop or a resume takes back borrowed room that wasn't used, and forgets the `want`.
 - Room that my own session frees, as when the other end drops, is announced at once. Room that other sessions free reaches a paused sender at the next message in its own session, which may be a `ping`.
 - An end that has never resumed counts as away from the moment of `open`. One absent end is enough for a session to expire.
-- A connection that's ended while a write to it is stalled is reset, with no `error` line.
+- A connection that's ended partway through a write to it is reset, with no `error` line.
+- So is one whose download has stalled for 60 s, whatever it sends. Reading a kilobyte a second can count as stalled.
 - A stream can carry 2^55 bytes, where its limit stops rising.

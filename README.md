@@ -85,20 +85,23 @@ These are proved of the relay's whole state, for each request that a connection 
 - Changing the state can't panic, short of counting 2^63 connections or sessions.
 
 These are proved of a connection:
-- It resumes at most once, with the number that it got on arrival. It passes each message that it has parsed to its session once, with the bytes that it read. It writes each batch of replies whole before it takes the next, or else stops.
+- It resumes at most once, with the token and position that it parsed and the number that it got on arrival. A session that it opens counts against its own address. It passes each message that it has parsed to its session once, with the bytes that it read. It writes each batch of replies whole before it takes the next, or else stops.
+- It only writes in ways that refuse to go on after an unfinished write, so an `error` line can't land among the other end's bytes.
+- Once it has resumed, no read relies on the listener's idle timeout, which bytes sent to a caller would put off.
 - A line that's accepted is read as the command and the position that it spells. `data`, `end`, `ack`, `resumed` and `done` are written as the protocol says.
 
 The proofs take the language's libraries on trust, and don't follow bytes from one socket to the other. These are only tested:
 - Reading the options, which lines are accepted, the size on a `data` line, how tokens are spelled, and sending errors and the answers to `open`, `join` and `resume`.
 - That a writer which is woken gets its batch, that an ended connection counts as a drop, and so that streams keep moving and a close does finish.
 - That expiry is checked every second, the timeouts, and shutdown.
+- That a full relay's sessions fit the memory that's checked at startup, whatever they carried before.
 
 Nothing checks that comparing tokens takes constant time. Whether the process has the memory that the options ask for is checked when it starts.
 
 The process's whole memory has only been measured by hand. With the default 256 MiB full, it took 283 MiB, and each open connection adds its buffers to that.
 
 ## The code
-In src/, each of these builds on the one before: `backlog` keeps bytes by position, `stream` is one direction, `session` is two ends, and `relay` has all the sessions and the pool. `rules` says what each request does to a session, for the claims alone, so a change to the protocol goes there too. `wire` has the lines, and `talk` serves a connection. test/run.stet has a whole client.
+In src/, each of these builds on the one before: `backlog` keeps bytes by position, `stream` is one direction, `session` is two ends, and `relay` has all the sessions and the pool. `rules` says what each request does to a session, for the claims alone, so a change to the protocol goes there too. `wire` has the lines, and `talk` serves a connection. test/run.stet has a whole client, and test/cut_off.stet ends connections in the middle of a write, on real sockets.
 
 The gate leaves out slow/silence.stet, which takes a minute. Run it after a change to how `talk` reads:
 

@@ -1,5 +1,5 @@
 // Checks on real sockets that a connection which ends during a stalled download has been sent only
-// the other end's bytes. A scene's network never leaves a write half done, so it can't show this.
+// the other end's bytes. A scene doesn't show what follows a write that's half done.
 //
 // The program's path is in PROGRAM, and a free port is in PORT.
 import net

@@ -1,13 +1,8 @@
 # Notes
 
 ## Open questions about the spec
-- **Who may open a session?** The spec names no accounts, so anyone who can reach the relay may, up to a quota for each address.
-- **Is the link to be encrypted?** The spec says TCP, so it's plain TCP. Whoever can read the traffic can read a token and take that end over.
-- **Should sessions survive a restart of the relay?** The spec speaks of the ends dropping, and of memory, so they don't.
-- **How long may an end stay away?** The spec doesn't say, but an abandoned session can't keep its memory forever. It's an hour unless the operator chooses otherwise.
 - **Should a download outlast a sender that has finished and left?** It doesn't. Once the sender has been away too long, the session expires even if the receiver is still reading, and what it hasn't been sent is lost. The alternative is to keep a session while its receiver makes progress.
 - **Should one caller be able to take every connection?** An Internet address gets half of them, but a private or local one, such as a tunnel's, can take them all by repeating one `join` on each. A returning caller is then told `busy`, which goes against rule 6. The alternatives are a cap for each address, which callers behind a tunnel would share, or a deadline for resuming.
-- **May a receiver pause for more than a minute?** Its connection is reset, even if it pings, and it has to resume. The alternative is to keep any caller that pings, which lets one that never reads hold its socket's buffers.
 - **Should a late `join` cancel a newer token?** It does, even on an older connection, so that caller has to join again. The alternative is to refuse it with `replaced`, as a late resume is.
 
 ## Rules that must always hold
@@ -21,6 +16,10 @@
 8. A request in another session never changes or ends mine.
 
 ## Other rules that a user would notice
+- Anyone who can reach the relay may open a session, up to a quota for each address.
+- The link is plain TCP. Whoever can read the traffic can read a token and take that end over.
+- Sessions don't survive a restart of the relay.
+- An end may stay away for an hour, unless the operator chooses otherwise.
 - An invitation can be used again until the second end first resumes, in case `joined` was lost. Each use cancels the token from the one before.
 - A connection is newer if the relay accepted it later. A resume that arrives late on an older one is refused with `replaced`.
 - The relay's `ack` means that the relay has the bytes. Only `done` says that the other end has them.
@@ -32,5 +31,5 @@
 - Room that my own session frees, as when the other end drops, is announced at once. Room that other sessions free reaches a paused sender at the next message in its own session, which may be a `ping`.
 - An end that has never resumed counts as away from the moment of `open`. One absent end is enough for a session to expire.
 - A connection that's ended partway through a write to it is reset, with no `error` line.
-- So is one whose download has stalled for 60 s, whatever it sends. Reading a kilobyte a second can count as stalled.
+- So is one whose download has stalled for 60 s, whatever it sends, and its session survives. Reading a kilobyte a second can count as stalled.
 - A stream can carry 2^55 bytes, where its limit stops rising.

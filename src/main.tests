@@ -81,6 +81,17 @@ test "an invitation can be retried until it's used, and only the latest token co
   })
 }
 
+test "a late join on an older connection is refused, and the newer one's token stands" {
+  with_relay([], () => {
+    (_, invitation) = open("ann")
+    _ = receive("bob")
+    token = join("bob-2", invitation)
+    expect_error("bob", "join {invitation}\n", "replaced")
+    expect send("bob-2", "resume {token} 0\n") == "resumed 0 16384\n"
+    expect_error("bob-3", "join {invitation}\n", "unknown_token")
+  })
+}
+
 test "only an end's own token resumes it" {
   with_relay([], () => {
     (token, invitation) = open("ann")

@@ -92,6 +92,48 @@ test "a late join on an older connection is refused, and the newer one's token s
   })
 }
 
+type Dial = Int where 0 <= it <= 2
+
+// Bob dials three times. Each connection joins, or resumes with a token that Bob had by then, and
+// then sends bytes. The network decides whose next request arrives.
+test "nothing on an older connection undoes what a newer one did" (steps: List<(Dial, Bool)>) {
+  with_relay([], () => {
+    (_, invitation) = open("ann")
+    for dial in 0..3 { _ = receive("bob-{dial}") }
+
+    var tokens = List.filled(3, Text()), resumed = Set<Dial>(), closed = Set<Dial>()
+    var newest = 0, sent = 0
+    for (dial, prefers_resume) in steps {
+      if closed.has(dial) { continue }
+      request = if resumed.has(dial) {
+        "data {sent} 1\n!"
+      } else if prefers_resume and tokens[dial] != "" {
+        "resume {tokens[dial]} 0\n"
+      } else {
+        "join {invitation}\n"
+      }
+
+      reply = send("bob-{dial}", request)
+      if reply.starts_with("error ") {
+        expect dial < newest or (request.starts_with("join") and not resumed.is_empty())
+        closed.add(dial)
+        continue
+      }
+
+      expect dial >= newest
+      newest = dial
+      match reply.words().list() {
+        ["joined", token] => for later in dial..3 { tokens[later] = token }
+        ["resumed", _, _] => _ = resumed.add(dial)
+        else => sent += 1
+      }
+    }
+
+    token = if tokens[newest] == "" { join("last", invitation) } else { tokens[newest] }
+    expect send("last", "resume {token} 0\n") == "resumed {sent} 16384\n"
+  })
+}
+
 test "only an end's own token resumes it" {
   with_relay([], () => {
     (token, invitation) = open("ann")

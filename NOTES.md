@@ -3,7 +3,6 @@
 ## Open questions about the spec
 - **Should a download outlast a sender that has finished and left?** It doesn't. Once the sender has been away too long, the session expires even if the receiver is still reading, and what it hasn't been sent is lost. The alternative is to keep a session while its receiver makes progress.
 - **Should one caller be able to take every connection?** An Internet address gets half of them, but a private or local one, such as a tunnel's, can take them all by repeating one `join` on each. A returning caller is then told `busy`, which goes against rule 6. The alternatives are a cap for each address, which callers behind a tunnel would share, or a deadline for resuming.
-- **Should a late `join` cancel a newer token?** It does, even on an older connection, so that caller has to join again. The alternative is to refuse it with `replaced`, as a late resume is.
 
 ## Rules that must always hold
 1. I receive the other side's bytes exactly once and in order, however often either of us drops.
@@ -14,14 +13,15 @@
 6. Other sessions can slow mine down, but can't stop it.
 7. Nobody gets into my session without its token.
 8. A request in another session never changes or ends mine.
+9. Nothing that arrives late on my older connection undoes what my newer one did.
 
 ## Other rules that a user would notice
 - Anyone who can reach the relay may open a session, up to a quota for each address.
 - The link is plain TCP. Whoever can read the traffic can read a token and take that end over.
 - Sessions don't survive a restart of the relay.
 - An end may stay away for an hour, unless the operator chooses otherwise.
-- An invitation can be used again until the second end first resumes, in case `joined` was lost. Each use cancels the token from the one before.
-- A connection is newer if the relay accepted it later. A resume that arrives late on an older one is refused with `replaced`.
+- An invitation can be used again until the second end first resumes, in case `joined` was lost. That takes the same connection or a newer one, and each use cancels the token from the one before.
+- A connection is newer if the relay accepted it later. A resume or a `join` that arrives late on an older one is refused with `replaced`. But a wrong invitation, or one whose end has resumed, is always `unknown_token`.
 - The relay's `ack` means that the relay has the bytes. Only `done` says that the other end has them.
 - Where repeated bytes differ from those that the relay already took, the first ones stand, and there's no error.
 - A `data` message that a drop cuts short counts for nothing.

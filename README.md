@@ -76,6 +76,7 @@ These are proved of the relay's whole state, for each request that a connection 
 - However a sender cuts up and repeats its bytes, its stream has them once and in order. The other end is handed exactly the next part of that stream, from where it resumed or last acknowledged, with any `ack` or `done` that it's due.
 - The end marker comes right after the last byte, and nothing is added after it. `done` only comes when both markers have been acknowledged.
 - A resume is accepted exactly when the token is that end's, the connection is newer than any that resumed that end before, and the position is between what the end acknowledged and what it was sent.
+- A `join` is accepted exactly when the invitation is right, its end has never resumed, and no newer connection has joined.
 - A connection that has been replaced has every message refused, and is handed nothing more.
 - Every `open`, `join`, resume and message is accepted or refused as src/rules.stet and the session limits say, and a refused one changes nothing. An accepted one, or a drop, changes its own session only as those rules say, and no other session at all.
 - A session only goes when both ends have said `bye`, which needs both streams to be delivered, or when an end has been away for `--max-absence`. Each check for expiry removes exactly those that are due.
@@ -85,7 +86,7 @@ These are proved of the relay's whole state, for each request that a connection 
 - Changing the state can't panic, short of counting 2^63 connections or sessions.
 
 These are proved of a connection:
-- It resumes at most once, with the token and position that it parsed and the number that it got on arrival. A session that it opens counts against its own address. It passes each message that it has parsed to its session once, with the bytes that it read. It writes each batch of replies whole before it takes the next, or else stops.
+- It resumes at most once, with the token and position that it parsed. It joins and resumes with the number that it got on arrival. A session that it opens counts against its own address. It passes each message that it has parsed to its session once, with the bytes that it read. It writes each batch of replies whole before it takes the next, or else stops.
 - It only writes in ways that refuse to go on after an unfinished write, so an `error` line can't land among the other end's bytes.
 - Once it has resumed, no read relies on the listener's idle timeout, which bytes sent to a caller would put off.
 - A line that's accepted is read as the command and the position that it spells. `data`, `end`, `ack`, `resumed` and `done` are written as the protocol says.

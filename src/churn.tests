@@ -125,7 +125,7 @@ test "whatever drops, each caller gets exactly the other's text" (steps: List<(F
   var relay = Relay(tight), callers = List<Caller>()
   for pair in texts.chunks(2) {
     (token, invitation) = relay.open(0)
-    other_token = relay.join(invitation)
+    other_token = relay.join(invitation, relay.number_connection())
     callers.push(Caller(edit relay, token, pair[0]))
     callers.push(Caller(edit relay, other_token, pair[1]))
   }

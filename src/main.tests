@@ -81,6 +81,19 @@ test "an invitation can be retried until it's used, and only the latest token co
   })
 }
 
+test "the connection that joined last may join again, and an older one can't probe it" {
+  with_relay([], () => {
+    (_, invitation) = open("ann")
+    for name in ["eve", "bob"] { _ = receive(name) }
+    lost = join("bob-2", invitation)
+    token = join("bob-2", invitation)
+    expect_error("eve", "join 1-{"00".repeat(16)}\n", "unknown_token")
+    expect_error("bob-3", "resume {lost} 0\n", "unknown_token")
+    expect send("bob-2", "resume {token} 0\n") == "resumed 0 16384\n"
+    expect_error("bob", "join {invitation}\n", "unknown_token")
+  })
+}
+
 test "a late join on an older connection is refused, and the newer one's token stands" {
   with_relay([], () => {
     (_, invitation) = open("ann")

@@ -149,15 +149,20 @@ pub fn Relay.open(edit self, source: u64) -> (Token, Token) fails Refusal {
 }
 
 // Trades an invitation for the second end's token.
-pub fn Relay.join(edit self, invitation: Token) -> Token fails Refusal {
+pub fn Relay.join(edit self, invitation: Token, connection: ConnectionNumber) -> Token
+    fails Refusal {
   claim @differs_only_in(invitation.session, old self)
-  claim if (old self).seen_by(invitation.session, :joiner) is some(was)
-      and was.is_open_to(invitation) {
-    succeeds
-      and result.session == invitation.session
-      and @seen_by(invitation.session, :joiner) == was.after_join(result)
+  claim if fails { identical(self, old self) }
+  claim if (old self).seen_by(invitation.session, :joiner) is some(was) {
+    if was.join_refusal(invitation, connection) is some(why) {
+      fails why
+    } else {
+      succeeds
+        and result.session == invitation.session
+        and @seen_by(invitation.session, :joiner) == was.after_join(result, connection)
+    }
   } else {
-    fails :unknown_token and identical(self, old self)
+    fails :unknown_token
   }
 
   claim if succeeds {
@@ -166,7 +171,7 @@ pub fn Relay.join(edit self, invitation: Token) -> Token fails Refusal {
 
   edit session = @sessions.get(invitation.session) else fail :unknown_token
   token = Token.random(invitation.session)
-  session.join(invitation, token)
+  session.join(invitation, token, connection)
   token
 }
 

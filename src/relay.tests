@@ -20,7 +20,7 @@ const tight = Limits {
 
 fn Relay.seat_pair(edit self) -> (Seat, Seat) {
   (token, invitation) = @open(0)
-  other_token = @join(invitation)
+  other_token = @join(invitation, 2)
   (@resume(token, 0, 1).0, @resume(other_token, 0, 2).0)
 }
 

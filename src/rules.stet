@@ -30,7 +30,14 @@ pub spec data Party {
 }
 
 // A whole session, seen from one of its ends.
-pub spec data View { side: Side, source: u64, invitation: Token, me: Party, peer: Party }
+pub spec data View {
+  side: Side,
+  source: u64,
+  invitation: Token,
+  joined_on: Int?,
+  me: Party,
+  peer: Party,
+}
 
 pub spec fn Flow.is_delivered(self) -> Bool { @is_ended and @acked == @bytes.size + 1 }
 
@@ -114,13 +121,14 @@ spec fn Flow.without_unused_room(self) -> Flow {
   Flow { ..self, wanted: 0, limit: max(@bytes.size, min(@limit, @assured_limit())) }
 }
 
-// An invitation stands until the joiner, whose view this is, first resumes.
-pub spec fn View.is_open_to(self, invitation: Token) -> Bool {
-  invitation == @invitation and @me.holder is none
+// Why a join is refused, or none if it has to be accepted. This is the joiner's view.
+pub spec fn View.join_refusal(self, invitation: Token, connection: Int) -> Refusal? {
+  if invitation != @invitation or @me.holder is not none { return :unknown_token }
+  if @joined_on is some(newest) and connection < newest { :replaced } else { none }
 }
 
-pub spec fn View.after_join(self, token: Token) -> View {
-  View { ..self, me: Party { ..@me, token } }
+pub spec fn View.after_join(self, token: Token, connection: Int) -> View {
+  View { ..self, joined_on: connection, me: Party { ..@me, token } }
 }
 
 // The opener's view of a new session. Both ends count as away, and the joiner has no token yet.
@@ -151,7 +159,7 @@ pub spec fn opened(
     was_sent_done: false,
   }
 
-  View { side: :opener, source, invitation, me: Party { ..peer, token }, peer }
+  View { side: :opener, source, invitation, joined_on: none, me: Party { ..peer, token }, peer }
 }
 
 pub spec fn View.has_expired(self, now: MonotonicTime, max_absence: Duration) -> Bool {

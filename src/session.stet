@@ -40,6 +40,7 @@ type End {
 pub type Session {
   pub readonly source: u64,  // The address that opened it, whose quota it counts against.
   invitation: Token,
+  joined_on: ConnectionNumber? = none,  // The newest connection that has used the invitation.
   ends: [End; 2],
 }
   claim every end in @ends {
@@ -62,6 +63,11 @@ pub type Session {
     }
   }
 
+  // Nor does the invitation.
+  claim every method except [end, incoming] {
+    if old @joined_on is some(was) { @joined_on is some(now) and now >= was }
+  }
+
 pub fn Session.new(
   source: u64,
   take token: Token,
@@ -77,7 +83,14 @@ pub fn Session.new(
 
 pub spec fn Session.seen_by(self, side: Side) -> View {
   (me, peer) = if side is :opener { (@ends[0], @ends[1]) } else { (@ends[1], @ends[0]) }
-  View { side, source: @source, invitation: @invitation, me: me.party(), peer: peer.party() }
+  View {
+    side,
+    source: @source,
+    invitation: @invitation,
+    joined_on: @joined_on,
+    me: me.party(),
+    peer: peer.party(),
+  }
 }
 
 // The end that `token` was given to.
@@ -108,12 +121,20 @@ pub fn Session.is_held_by(self, seat: Seat) -> Bool {
 
 // Gives the second end its token. The answer may be lost on the way, so an invitation works until
 // that end first resumes, and only the latest token counts.
-pub fn Session.join(edit self, invitation: Token, take token: Token) fails Refusal {
+pub fn Session.join(edit self, invitation: Token, take token: Token, connection: ConnectionNumber)
+    fails Refusal {
   spec was = (old self).seen_by(:joiner)
-  claim if was.is_open_to(invitation) { succeeds } else { fails :unknown_token }
-  claim if fails { identical(self, old self) } else { @seen_by(:joiner) == was.after_join(token) }
+  claim if was.join_refusal(invitation, connection) is some(why) {
+    fails why and identical(self, old self)
+  } else {
+    succeeds and @seen_by(:joiner) == was.after_join(token, connection)
+  }
 
   if not @invitation.matches(invitation) or @end(:joiner).holder is not none { fail :unknown_token }
+
+  // A join that was held up on an old connection mustn't cancel the token that a newer one got.
+  if @joined_on is some(newest) and connection < newest { fail :replaced }
+  @joined_on = connection
   @end(:joiner).token = token
 }
 

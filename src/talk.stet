@@ -4,7 +4,7 @@ import tasks
 import server/listener
 import ./refusal { Refusal }
 import ./relay { Sessions, changes_to }
-import ./session { Seat }
+import ./session { ConnectionNumber, Seat }
 import ./stream { max_data_size }
 import ./token { Token }
 import ./wire { Reply, max_line_size }
@@ -21,8 +21,14 @@ pub const options: listener.Options = listener.Options {
 }
 
 pub fn handle_connection(edit connection: listener.Connection) {
-  // A connection resumes once, as its caller asked, and with the number that it got on arrival.
-  claim before greet(_) { Sessions.number_connection.calls.size == 1 }
+  // A connection resumes once, as its caller asked. It joins and resumes with the number that it
+  // got on arrival.
+  claim before greet(_, number) {
+    Sessions.number_connection.calls.size == 1
+      and last Sessions.number_connection returned given
+      and given == number
+  }
+
   claim before Sessions.resume(token, position, number) {
     Sessions.resume never called
       and last greet returned asked
@@ -51,7 +57,7 @@ unique type Occupant { seat: Seat } cleanup Sessions.leave(seat)
 
 fn converse(edit connection: listener.Connection) {
   number = Sessions.number_connection()
-  (token, position) = greet(edit connection)
+  (token, position) = greet(edit connection, number)
   (seat, progress) = Sessions.resume(token, position, number)
   _occupant = Occupant { seat }
   connection.send(wire.encode(:resumed(progress)))
@@ -66,14 +72,14 @@ fn converse(edit connection: listener.Connection) {
 }
 
 // Hands out tokens until the caller asks to resume, and returns its token and position.
-fn greet(edit connection: listener.Connection) -> (Token, Size) {
+fn greet(edit connection: listener.Connection, number: ConnectionNumber) -> (Token, Size) {
   // Each request is passed on as it was read, and a session counts against its caller's address.
   claim if succeeds {
     last wire.parse_greeting returned asked and asked == :resume(result.0, result.1)
   }
 
-  claim before Sessions.join(invitation) {
-    last wire.parse_greeting returned asked and asked == :join(invitation)
+  claim before Sessions.join(invitation, on) {
+    last wire.parse_greeting returned asked and asked == :join(invitation) and on == number
   }
 
   claim before Sessions.open(source) {
@@ -89,7 +95,7 @@ fn greet(edit connection: listener.Connection) -> (Token, Size) {
         (token, invitation) = Sessions.open(connection.source())
         connection.send(wire.encode(:opened(token, invitation)))
       }
-      :join(invitation) => connection.send(wire.encode(:joined(Sessions.join(invitation))))
+      :join(invitation) => connection.send(wire.encode(:joined(Sessions.join(invitation, number))))
       :resume(token, position) => return (token, position)
     }
   }

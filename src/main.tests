@@ -443,6 +443,62 @@ test "a session expires when one end stays away, and the other end is told" {
   })
 }
 
+test "a download outlasts its sender, and the session expires once it's all acknowledged" {
+  with_relay(["--max-absence", "2s"], () => {
+    _ = connect_pair()
+    size = 6_553_600
+    _ = send("ann", "want {size}\n")
+    for at in 0..size by 65_536 { _ = send("ann", "data {at} 65536\n{"x".repeat(65_536)}") }
+    expect send("ann", "end {size}\n").starts_with("ack {size + 1} ")
+    close("ann")
+
+    download = receive("bob")
+    expect download.count("x") == size and download.ends_with("xend {size}\n")
+
+    // Each of these waits a second, and the last leaves only the end marker unacknowledged.
+    for at in 1..=7 {
+      expect send("bob", "ack {min(at * 1_000_000, size)}\n") == ""
+    }
+
+    reply = write_bytes("bob", "ack {size + 1}\n", 2s)
+    expect reply.bytes().utf8_lossy() == "error expired\n"
+  })
+}
+
+test "until a download is acknowledged, both ends can resume, however long its sender was away" {
+  with_relay(["--max-absence", "2s"], () => {
+    tokens = connect_pair()
+    _ = send("ann", "data 0 5\nhello")
+    close("ann")
+    wait(5s)
+    close("bob")
+    expect send("bob", "resume {tokens.bob} 0\n") == "resumed 0 16384\ndata 0 5\nhello"
+    expect send("ann", "resume {tokens.ann} 0\n") == "resumed 5 16384\n"
+  })
+}
+
+test "a session expires when both ends stay away, whatever they haven't acknowledged" {
+  with_relay(["--max-absence", "2s"], () => {
+    tokens = connect_pair()
+    for name in ["ann", "bob"] { _ = send(name, "data 0 1\n!end 1\n") }
+    for name in ["ann", "bob"] { close(name) }
+    wait(4s)
+    expect_error("ann", "resume {tokens.ann} 0\n", "unknown_token")
+    expect_error("bob", "resume {tokens.bob} 0\n", "unknown_token")
+  })
+}
+
+test "bytes for an end that stays away don't keep its session" {
+  with_relay(["--max-absence", "2s"], () => {
+    _ = connect_pair()
+    close("ann")
+    since = checkpoint()
+    _ = send("bob", "data 0 1\n!")
+    expect write_bytes("bob", "", 5s).bytes().utf8_lossy() == "error expired\n"
+    expect 2000 <= checkpoint().at - since.at <= 4000
+  })
+}
+
 test "a replaced connection's exit doesn't count as its caller's absence" {
   with_relay(["--max-absence", "20s"], () => {
     tokens = connect_pair()

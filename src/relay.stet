@@ -289,6 +289,13 @@ pub fn Relay.expire(edit self, now: MonotonicTime) {
     @sessions.has(id) != session.seen_by(:opener).has_expired(now, @limits.max_absence)
   }
 
+  // What the relay has acknowledged is only dropped if its receiver has stayed away.
+  claim every id, session in old @sessions {
+    every side: Side {
+      if session.seen_by(side).is_still_owed(now, @limits.max_absence) { @sessions.has(id) }
+    }
+  }
+
   claim every id, session in @sessions { identical((old @sessions).get(id), session) }
 
   max_absence = @limits.max_absence

@@ -257,6 +257,15 @@ spec fn Flow.keeps(self, was: Flow) -> Bool {
     and (not was.is_ended or (@is_ended and @bytes == was.bytes))
 }
 
+// Whether dropping the session would take bytes, or an end marker, from an end that's still in time
+// to fetch them. This doesn't go by `has_expired`, so that it can judge that rule.
+pub spec fn View.is_still_owed(self, now: MonotonicTime, max_absence: Duration) -> Bool {
+  @peer.outgoing.acked < @peer.outgoing.size() and match @me.presence {
+    :away(since) => now - since < max_absence
+    :connected | :said_bye => true
+  }
+}
+
 pub spec fn View.keeps(self, was: View) -> Bool {
   @me.outgoing.keeps(was.me.outgoing) and @peer.outgoing.keeps(was.peer.outgoing)
 }

@@ -1,7 +1,6 @@
 # Notes
 
 ## Open questions about the spec
-- **Should a download outlast a sender that has finished and left?** It doesn't. Once the sender has been away too long, the session expires even if the receiver is still reading, and what it hasn't been sent is lost. The alternative is to keep a session while its receiver makes progress.
 - **Should one caller be able to take every connection?** An Internet address gets half of them, but a private or local one, such as a tunnel's, can take them all by repeating one `join` on each. A returning caller is then told `busy`, which goes against rule 6. The alternatives are a cap for each address, which callers behind a tunnel would share, or a deadline for resuming.
 
 ## Rules that must always hold
@@ -9,7 +8,7 @@
 2. The end marker comes after the last byte, nothing follows it, and a close that a drop interrupted still finishes.
 3. A resume from an impossible position is refused, and my session is as it was.
 4. Once my newer connection takes over, my older one can add nothing.
-5. The relay never holds more of our bytes than its memory allows. It pauses me, and never drops what it has acknowledged, unless the session expires.
+5. The relay never holds more of our bytes than its memory allows. It pauses me, and only drops what it has acknowledged if the receiver stays away for `--max-absence`.
 6. Other sessions can slow mine down, but can't stop it.
 7. Nobody gets into my session without its token.
 8. A request in another session never changes or ends mine.
@@ -29,7 +28,7 @@
 - A caller's `ack` for a position that it had already passed is ignored, but a resume from there is refused.
 - A limit never falls during a connection. A drop or a resume takes back borrowed room that wasn't used, and forgets the `want`.
 - Room that my own session frees, as when the other end drops, is announced at once. Room that other sessions free reaches a paused sender at the next message in its own session, which may be a `ping`.
-- An end that has never resumed counts as away from the moment of `open`. One absent end is enough for a session to expire.
+- An end that has never resumed counts as away from the moment of `open`.
 - A connection that's ended partway through a write to it is reset, with no `error` line.
 - So is one whose download has stalled for 60 s, whatever it sends, and its session survives. Reading a kilobyte a second can count as stalled.
 - A stream can carry 2^55 bytes, where its limit stops rising.

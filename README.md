@@ -10,7 +10,7 @@ A TCP relay that keeps a two-way byte stream alive while either end drops and re
 | `--memory-mib` | 256 | Unacknowledged bytes, for all sessions together |
 | `--max-sessions` | 4096 | Sessions at once |
 | `--max-sessions-per-address` | 1024 | Sessions opened by one address. Raise it behind a proxy |
-| `--max-absence` | 1h | How long an end may stay away before its session is dropped |
+| `--max-absence` | 1h | How long an end may stay away before its session can expire |
 
 ## A conversation
 You can type this into any TCP client that ends lines with a bare LF. `>` is sent, `<` is received, and the names in capitals stand for tokens. Ann passes the invitation to Bob in some other way.
@@ -69,6 +69,8 @@ Each message is a line, and a `data` line is followed by exactly SIZE raw bytes.
 | `done` | Each end has acknowledged all of the other's stream. |
 | `error REASON` | The relay hangs up, and the request changed nothing. The reasons are `bad_request`, `busy`, `too_many_sessions`, `unknown_token`, `replaced`, `expired`, `bad_position`, `over_limit` and `not_done`. |
 
+A session expires when both ends have been away for `--max-absence`. It also expires when one has, and the other has acknowledged all that the relay took from it, including any end marker. So a download can outlast its sender. Absence counts from when an end left, and until the session expires, either end may resume.
+
 Half of the memory is divided into a reserve for every stream that there could be, which is 16 KiB by default. The other half is a pool, where a sender that says `want` may borrow a 16th of what the others have left. Senders are paused by their limit, and not by leaving their sockets unread, because their acknowledgements still have to get through.
 
 ## What's proved, and what's tested
@@ -79,7 +81,7 @@ These are proved of the relay's whole state, for each request that a connection 
 - A `join` is accepted exactly when the invitation is right, its end has never resumed, and no newer connection has joined.
 - A connection that has been replaced has every message refused, and is handed nothing more.
 - Every `open`, `join`, resume and message is accepted or refused as src/rules.stet and the session limits say, and a refused one changes nothing. An accepted one, or a drop, changes its own session only as those rules say, and no other session at all.
-- A session only goes when both ends have said `bye`, which needs both streams to be delivered, or when an end has been away for `--max-absence`. Each check for expiry removes exactly those that are due.
+- A session only goes when both ends have said `bye`, which needs both streams to be delivered, or when it expires. Each check for expiry removes exactly those that are due, and never drops a byte or an end marker unless its receiver has been away for `--max-absence`.
 - Unacknowledged bytes never exceed the memory that the relay was given. Every stream has room for its reserve at all times, whatever the others have borrowed, up to position 2^55. After each message, resume or drop, both ends of that session have their share of the pool.
 - Each message, resume, drop or expiry that changes a session calls the one-line function that wakes its connections.
 - Each token and invitation has at least 16 random bytes, drawn for it alone. A wrong one is refused with `unknown_token`, whatever the session holds. Sessions aren't hidden altogether: a token shows how many were opened before it, and a limit shows how much of the pool is in use.

@@ -17,7 +17,7 @@ data Options is cli.Cli {
   memory_mib: Mebibytes = 256,  // the room for unacknowledged bytes, for all sessions together
   max_sessions: SessionCount = 4096,  // how many sessions may exist at once
   max_sessions_per_address: SessionCount = 1024,  // how many of those one address may have opened
-  max_absence: Absence = 1h,  // how long an end may stay away before its session is dropped
+  max_absence: Absence = 1h,  // how long an end may stay away before its session can expire
 }
 
 // The exit code is 2 for a bad option, and 1 for any other failure.

@@ -283,7 +283,7 @@ pub fn Relay.leave(edit self, seat: Seat) {
   announce(seat.session)
 }
 
-// Forgets each session that one of its ends has abandoned.
+// Forgets each session that has been abandoned.
 pub fn Relay.expire(edit self, now: MonotonicTime) {
   claim every id, session in old @sessions {
     @sessions.has(id) != session.seen_by(:opener).has_expired(now, @limits.max_absence)

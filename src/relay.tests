@@ -51,13 +51,17 @@ test "sessions that have drained the pool can't stop another" {
 
 test "a sender that leaves keeps only what it used, and expiry repays that" {
   var relay = Relay(tight)
-  (ann, _) = relay.seat_pair()
+  (ann, bob) = relay.seat_pair()
   expect relay.ask_for_room(ann) == 108 and relay.lent == 100
 
   relay.handle(ann, :segment(:data(0, List.filled(20, u8(0)))))
   relay.leave(ann)
   expect relay.lent == 12
 
+  relay.expire(Clock.monotonic() + 1h)
+  expect relay.lent == 12 and relay.is_seated(bob)
+
+  relay.leave(bob)
   relay.expire(Clock.monotonic() + 1h)
   expect relay.lent == 0 and relay.sessions.size == 0
 }

@@ -162,9 +162,13 @@ pub spec fn opened(
   View { side: :opener, source, invitation, joined_on: none, me: Party { ..peer, token }, peer }
 }
 
+// Both ends have stayed away, or one has and the other has acknowledged all that it sent.
 pub spec fn View.has_expired(self, now: MonotonicTime, max_absence: Duration) -> Bool {
-  (@me.presence is :away(mine) and now - mine >= max_absence)
-    or (@peer.presence is :away(theirs) and now - theirs >= max_absence)
+  am_gone = @me.presence is :away(mine) and now - mine >= max_absence
+  is_peer_gone = @peer.presence is :away(theirs) and now - theirs >= max_absence
+  (am_gone and is_peer_gone)
+    or (am_gone and @me.outgoing.acked == @me.outgoing.size())
+    or (is_peer_gone and @peer.outgoing.acked == @peer.outgoing.size())
 }
 
 // How many positions the stream has, counting its end marker.

@@ -194,10 +194,16 @@ pub fn Session.leave(edit self, seat: Seat, now: MonotonicTime) {
   if end.presence is :connected { end.presence = :away(now) }
 }
 
+// An end that stays away loses its session, but not while the other may still want what it sent.
 pub fn Session.is_abandoned(self, now: MonotonicTime, max_absence: Duration) -> Bool {
   claim result == @seen_by(:opener).has_expired(now, max_absence)
 
-  @ends.any(end => end.presence is :away(since) and now - since >= max_absence)
+  @ends.all(end => end.is_gone(now, max_absence))
+    or @ends.any(end => end.is_gone(now, max_absence) and end.outgoing.is_acknowledged())
+}
+
+fn End.is_gone(self, now: MonotonicTime, max_absence: Duration) -> Bool {
+  @presence is :away(since) and now - since >= max_absence
 }
 
 pub fn Session.loan(self) -> Size { @end(:opener).outgoing.loan + @end(:joiner).outgoing.loan }

@@ -72,6 +72,9 @@ pub fn Stream.received(self) -> Size {
   @backlog.end + if @is_ended { 1 } else { 0 }
 }
 
+// Whether the receiver has confirmed all that the relay has taken so far.
+pub fn Stream.is_acknowledged(self) -> Bool { @acked == @received() }
+
 // Whether the receiver has confirmed every byte, and the end marker.
 pub fn Stream.is_delivered(self) -> Bool {
   claim result == (@is_ended and @acked == @history().size + 1)

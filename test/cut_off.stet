@@ -51,32 +51,51 @@ fn check_output(output: [u8], error: Str) -> Int {
   received
 }
 
+// Reads the whole of Ann's stream, and acknowledges none of it.
+fn download(edit connection: listener.Connection, token: Str) {
+  _ = resume(edit connection, token, 0)
+  var received = 0
+  while received < stream_size {
+    line = connection.read_line(128).utf8_lossy()
+    ["data", _, size] = line.words().list() else panic("a line came out of turn")
+    received += connection.read_exact(number(size)).size
+  }
+}
+
 // Returns how much of Ann's stream reached Bob, who reads `head_size` bytes before the ending.
 fn cut_off(port: net.Port, ending: Ending, head_size: Size) -> Int {
   tokens = dial(port, connection => open_session(edit connection))
-  dial(port, ann => dial(port, bob => {
+  dial(port, ann => {
     _ = resume(edit ann, tokens[0], 0)
-    _ = resume(edit bob, tokens[1], 0)
     var sent = 0
     send_up_to(edit ann, 0, edit sent, stream_size)
     ann.flush()
-    _ = tasks.sleep(1s)
-    head = bob.read_exact(head_size)
 
-    match ending {
-      :takeover => _ = dial(port, newer => resume(edit newer, tokens[1], 0))
-      :refusal => bob.send("ack {stream_size + 1}\n")
-      :long_line => bob.send("x".repeat(200))
-      :expiry => {
-        Net.close(ann.socket)
-        _ = tasks.sleep(max_absence + 1s)
+    // Bob has to acknowledge everything for the session to expire, so his stall is in a replay.
+    if ending is :expiry { dial(port, earlier => download(edit earlier, tokens[1])) }
+
+    dial(port, bob => {
+      _ = resume(edit bob, tokens[1], 0)
+      _ = tasks.sleep(1s)
+      head = bob.read_exact(head_size)
+
+      match ending {
+        :takeover => _ = dial(port, newer => resume(edit newer, tokens[1], 0))
+        :refusal => bob.send("ack {stream_size + 1}\n")
+        :long_line => bob.send("x".repeat(200))
+        :expiry => {
+          bob.send("ack {stream_size}\n")
+          bob.flush()
+          Net.close(ann.socket)
+          _ = tasks.sleep(max_absence + 1s)
+        }
       }
-    }
 
-    bob.flush()
-    _ = tasks.sleep(200ms)
-    check_output(head + read_rest(edit bob), ending.error)
-  }))
+      bob.flush()
+      _ = tasks.sleep(200ms)
+      check_output(head + read_rest(edit bob), ending.error)
+    })
+  })
 }
 
 fn main() {

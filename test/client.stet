@@ -6,10 +6,14 @@ import server/listener
 const max_data_size = 65_536
 
 // The program's path is in PROGRAM.
-pub fn start_relay(port: net.Port, flags: [Text]) -> exec.Child {
+pub fn start_relay(
+  port: net.Port,
+  flags: [Text],
+  start: exec.Start = exec.Start { error: :inherit },
+) -> exec.Child {
   program = Env.get("PROGRAM") else panic("PROGRAM isn't set")
   command = exec.any_program(program, ["--listen", "127.0.0.1:{port}"] + flags)
-  :started(server) = exec.start(command, exec.Start { output: :pipe, error: :inherit })
+  :started(server) = exec.start(command, exec.Start { ..start, output: :pipe })
     else panic("the relay didn't start")
   if Exec.stream(server, :output)?.next() is none { panic("the relay didn't start") }
   server

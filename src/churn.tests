@@ -7,7 +7,13 @@ import ./token { Token }
 import ./wire { Progress, Reply }
 
 // Each stream has a reserve of 2 bytes, and may borrow up to 4.
-const tight = Limits { memory: 128, max_sessions: 16, max_sessions_per_address: 2, max_absence: 1h }
+const tight = Limits {
+  memory: 128,
+  max_sessions: 16,
+  max_sessions_per_address: 2,
+  max_absence: 1h,
+  connections: 1000,
+}
 
 // Callers 0 and 1 talk to each other, and so do 2 and 3.
 const texts: [Str] = ["abcdefghijklmnopqrstuvwxyz", "0123456789", "", "XYZ"]

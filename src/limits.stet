@@ -14,6 +14,7 @@ pub data Limits {
   max_sessions: SessionCount,
   max_sessions_per_address: SessionCount,
   max_absence: Duration,
+  connections: Size,  // How many the process can hold at once.
 } where 4 * max_sessions <= memory
 
 // The room that a stream always has, whatever the others do. Half of the memory is set aside for

@@ -28,6 +28,7 @@ fn main() {
     max_sessions: options.max_sessions,
     max_sessions_per_address: options.max_sessions_per_address,
     max_absence: options.max_absence,
+    connections: talk.options.effective_max_connections(),
   }
 
   // Running out of memory later would lose bytes that the relay had acknowledged.

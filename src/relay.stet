@@ -34,6 +34,8 @@ pub type Relay {
   connection_count: Int = 0,
 }
   claim @sessions.size <= @limits.max_sessions
+  // Both ends of every session can be connected, with room left for a takeover.
+  claim @sessions.size == 0 or 2 * @sessions.size < @limits.connections
   claim every id, _ in @sessions { Int(id) <= @opened_count }
   claim every _, session in @sessions { session.reserved() == 2 * @limits.reserve() }
   claim @lent == @sessions.values().sum(session => session.loan()) <= @limits.pool()

@@ -1,8 +1,7 @@
 import tasks
 
 test "one address can't take every session" {
-  var relay =
-    Relay(Limits { memory: 1024, max_sessions: 3, max_sessions_per_address: 2, max_absence: 1h })
+  var relay = Relay(Limits { ..tight, memory: 1024, max_sessions: 3, max_sessions_per_address: 2 })
   for _ in 0..2 { _ = relay.open(1) }
   expect relay.open(1) fails :too_many_sessions
 
@@ -16,6 +15,7 @@ const tight = Limits {
   max_sessions: 100,
   max_sessions_per_address: 100,
   max_absence: 1h,
+  connections: 1000,
 }
 
 fn Relay.seat_pair(edit self) -> (Seat, Seat) {

@@ -13,8 +13,8 @@ pub fn start_relay(
 ) -> exec.Child {
   program = Env.get("PROGRAM") else panic("PROGRAM isn't set")
   command = exec.any_program(program, ["--listen", "127.0.0.1:{port}"] + flags)
-  :started(server) = exec.start(command, exec.Start { ..start, output: :pipe })
-    else panic("the relay didn't start")
+  :started(server) =
+    exec.start(command, exec.Start { ..start, output: :pipe }) else panic("the relay didn't start")
   if Exec.stream(server, :output)?.next() is none { panic("the relay didn't start") }
   server
 }

@@ -31,4 +31,5 @@
 - An end that has never resumed counts as away from the moment of `open`.
 - A connection that's ended partway through a write to it is reset, with no `error` line.
 - So is one whose download has stalled for 60 s, whatever it sends, and its session survives. Reading a kilobyte a second can count as stalled.
+- The memory check at startup counts all of `--memory-mib`, but only the sessions that fit.
 - A stream can carry 2^55 bytes, where its limit stops rising.

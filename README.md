@@ -8,9 +8,11 @@ A TCP relay that keeps a two-way byte stream alive while either end drops and re
 | Option | Default | What it limits |
 |-|-|-|
 | `--memory-mib` | 256 | Unacknowledged bytes, for all sessions together |
-| `--max-sessions` | 4096 | Sessions at once |
+| `--max-sessions` | 4096 | Sessions at once, if there are connections for that many |
 | `--max-sessions-per-address` | 1024 | Sessions opened by one address. Raise it behind a proxy |
 | `--max-absence` | 1h | How long an end may stay away before its session can expire |
+
+The process can hold a connection for each 640 KiB of its memory limit, which `STET_MEMORY` sets, up to about three quarters of the files that it may open. Each session needs two, and an eighth are kept spare. If fewer than `--max-sessions` fit, the relay says how many on standard error, and refuses an `open` beyond that with `too_many_sessions`. With `STET_MEMORY=480M`, it has 768 connections, and 336 sessions fit.
 
 ## A conversation
 You can type this into any TCP client that ends lines with a bare LF. `>` is sent, `<` is received, and the names in capitals stand for tokens. Ann passes the invitation to Bob in some other way.
@@ -71,7 +73,7 @@ Each message is a line, and a `data` line is followed by exactly SIZE raw bytes.
 
 A session expires when both ends have been away for `--max-absence`. It also expires when one has, and the other has acknowledged all that the relay took from it, including any end marker. So a download can outlast its sender. Absence counts from when an end left, and until the session expires, either end may resume.
 
-Half of the memory is divided into a reserve for every stream that there could be, which is 16 KiB by default. The other half is a pool, where a sender that says `want` may borrow a 16th of what the others have left. Senders are paused by their limit, and not by leaving their sockets unread, because their acknowledgements still have to get through.
+Half of the memory is divided into a reserve for every stream that `--max-sessions` allows, which is 16 KiB by default. The other half is a pool, where a sender that says `want` may borrow a 16th of what the others have left. Senders are paused by their limit, and not by leaving their sockets unread, because their acknowledgements still have to get through.
 
 ## What's proved, and what's tested
 These are proved of the relay's whole state, for each request that a connection can make of it:

@@ -33,5 +33,14 @@ pub fn Limits.pool(self) -> Memory {
   @memory / 2
 }
 
+// How many sessions may exist at once. Each needs two connections, and an eighth of all the
+// connections is kept spare, for takeovers and newcomers.
+pub fn Limits.sessions_that_fit(self) -> Size {
+  claim result <= @max_sessions and 8 * 2 * result <= 7 * @connections
+  claim result == @max_sessions or 8 * 2 * (result + 1) > 7 * @connections  // No more would fit.
+
+  min(@max_sessions, @connections * 7 / 16)
+}
+
 // Roughly what the process needs for its sessions when they're all full.
-pub fn Limits.footprint(self) -> Size { @memory + @max_sessions * session_overhead }
+pub fn Limits.footprint(self) -> Size { @memory + @sessions_that_fit() * session_overhead }

@@ -39,6 +39,11 @@ fn main() {
     )
   }
 
+  fitting = limits.sessions_that_fit()
+  if fitting < limits.max_sessions {
+    Log.line("only {fitting} sessions fit, as memory or open files limit the relay's connections")
+  }
+
   with Sessions = Relay(limits) {
     has_listened = listener.serve(
       options.listen.host,

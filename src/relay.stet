@@ -115,7 +115,7 @@ pub fn Relay.number_connection(edit self) -> ConnectionNumber {
 // Starts a session. Returns the caller's token, and an invitation for the other end.
 pub fn Relay.open(edit self, source: u64) -> (Token, Token) fails Refusal {
   spec opened_by_source = (old @sessions).values().count(session => session.source == source)
-  claim if old @sessions.size < @limits.max_sessions
+  claim if old @sessions.size < @limits.sessions_that_fit()
       and opened_by_source < @limits.max_sessions_per_address {
     succeeds
   } else {
@@ -138,7 +138,8 @@ pub fn Relay.open(edit self, source: u64) -> (Token, Token) fails Refusal {
   }
 
   from_source = @sessions.count((_, session) => session.source == source)
-  if @sessions.size >= @limits.max_sessions or from_source >= @limits.max_sessions_per_address {
+  if @sessions.size >= @limits.sessions_that_fit()
+      or from_source >= @limits.max_sessions_per_address {
     fail :too_many_sessions
   }
 

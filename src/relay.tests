@@ -9,6 +9,16 @@ test "one address can't take every session" {
   expect relay.open(3) fails :too_many_sessions
 }
 
+test "sessions stop at what the connections allow, and a reserve doesn't grow for that" {
+  var relay = Relay(Limits { ..tight, connections: 16 })
+  for _ in 0..7 {
+    (token, _) = relay.open(1)
+    expect relay.resume(token, 0, 1).1.limit == 8
+  }
+
+  expect relay.open(2) fails :too_many_sessions
+}
+
 // Each stream has a reserve of 8 bytes, and the pool has 1600.
 const tight = Limits {
   memory: 3200,

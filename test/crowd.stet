@@ -64,7 +64,15 @@ fn every_end_can_connect(port: net.Port) {
   client.stop_relay(server)
 }
 
+// The sessions that don't fit need no memory, so asking for far too many doesn't stop the relay.
+fn starts_anyway(port: net.Port) {
+  server = start_relay(port, ["--max-sessions", "100000"])
+  _ = sessions_that_fit(server)
+  client.stop_relay(server)
+}
+
 fn main() {
   port = settings.port("PORT") else panic("PORT isn't set")
   every_end_can_connect(port)
+  starts_anyway(port)
 }

@@ -71,8 +71,30 @@ fn starts_anyway(port: net.Port) {
   client.stop_relay(server)
 }
 
+fn a_crowd_gives_way(port: net.Port) {
+  server = start_relay(port, [])
+  tokens = dial(port, connection => open_session(edit connection))
+  var ann = resumed(port, tokens[0])
+  _ = resumed(port, tokens[1])
+
+  opened = dial(port, connection => ask(edit connection, "open"))
+  ["opened", _, invitation] = opened.words().list() else panic("no session was opened")
+  var crowd = List<Caller>()
+  for _ in 0..1000 {
+    var caller = Caller(port)
+    _ = ask(edit caller.connection, "join {invitation}")
+    crowd.push(caller)
+  }
+
+  _ = resumed(port, tokens[1])
+  ann.check("ping", "ack 0 16384")
+  if crowd[0].connection.read_line(128) != "error busy" { panic("the oldest didn't give way") }
+  client.stop_relay(server)
+}
+
 fn main() {
   port = settings.port("PORT") else panic("PORT isn't set")
   every_end_can_connect(port)
   starts_anyway(port)
+  a_crowd_gives_way(port)
 }

@@ -21,14 +21,16 @@ data Options is cli.Cli {
 }
 
 // The exit code is 2 for a bad option, and 1 for any other failure.
-fn main() {
+fn main() { serve(talk.options) }
+
+fn serve(listening: listener.Options) {
   options = cli.read<Options>("relay")
   limits = Limits {
     memory: options.memory_mib << 20,
     max_sessions: options.max_sessions,
     max_sessions_per_address: options.max_sessions_per_address,
     max_absence: options.max_absence,
-    connections: talk.options.effective_max_connections(),
+    connections: listening.effective_max_connections(),
   }
 
   // Running out of memory later would lose bytes that the relay had acknowledged.
@@ -48,7 +50,7 @@ fn main() {
     has_listened = listener.serve(
       options.listen.host,
       options.listen.port,
-      talk.options,
+      listening,
       port => Console.line("listening on {options.listen.line_with_port(port)}"),
       connection => talk.handle_connection(edit connection),
       talk.send_goodbye,

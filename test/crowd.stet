@@ -71,24 +71,40 @@ fn starts_anyway(port: net.Port) {
   client.stop_relay(server)
 }
 
-fn a_crowd_gives_way(port: net.Port) {
+// What each connection in a crowd asks for. The relay hangs up on all but those that join.
+type Request = join | nonsense | takeover
+
+// With `keeps_sending`, no connection in the crowd falls silent, even once it's been hung up on.
+fn a_crowd_gives_way(port: net.Port, request: Request, keeps_sending: Bool) {
   server = start_relay(port, [])
   tokens = dial(port, connection => open_session(edit connection))
   var ann = resumed(port, tokens[0])
   _ = resumed(port, tokens[1])
 
   opened = dial(port, connection => ask(edit connection, "open"))
-  ["opened", _, invitation] = opened.words().list() else panic("no session was opened")
+  ["opened", token, invitation] = opened.words().list() else panic("no session was opened")
+  line = match request {
+    :join => "join {invitation}"
+    :nonsense => "hello"
+    :takeover => "resume {token} 0"
+  }
+
   var crowd = List<Caller>()
-  for _ in 0..1000 {
+  for count in 1..=1000 {
     var caller = Caller(port)
-    _ = ask(edit caller.connection, "join {invitation}")
+    _ = ask(edit caller.connection, line)
     crowd.push(caller)
+    if keeps_sending and count % 20 == 0 {
+      for member in crowd { _ = Net.write(member.socket, " ") }
+    }
   }
 
   _ = resumed(port, tokens[1])
   ann.check("ping", "ack 0 16384")
-  if crowd[0].connection.read_line(128) != "error busy" { panic("the oldest didn't give way") }
+  if request is :join and crowd[0].connection.read_line(128) != "error busy" {
+    panic("the oldest didn't give way")
+  }
+
   client.stop_relay(server)
 }
 
@@ -96,5 +112,7 @@ fn main() {
   port = settings.port("PORT") else panic("PORT isn't set")
   every_end_can_connect(port)
   starts_anyway(port)
-  a_crowd_gives_way(port)
+  for request in Request.all {
+    for keeps_sending in [false, true] { a_crowd_gives_way(port, request, keeps_sending) }
+  }
 }

@@ -1,7 +1,7 @@
 # Notes
 
 ## Open questions about the spec
-- **Should one caller be able to take every connection?** An Internet address gets half of them, but a private or local one, such as a tunnel's, can take them all by repeating one `join` on each. A returning caller is then told `busy`, which goes against rule 6. The alternatives are a cap for each address, which callers behind a tunnel would share, or a deadline for resuming.
+- **May a resumed caller be closed when memory is nearly full?** If the streams take most of the process's memory, and hundreds of callers stop in the middle of a `data` message, the listener sends some of those `busy`. Their sessions survive, and they can resume. It's been seen with `--memory-mib 320 --max-sessions 336` under `STET_MEMORY=480M`, and not with the default options. The alternative is to count each connection's buffers in the startup check, which would refuse settings that start today.
 
 ## Rules that must always hold
 1. I receive the other side's bytes exactly once and in order, however often either of us drops.
@@ -13,6 +13,7 @@
 7. Nobody gets into my session without its token.
 8. A request in another session never changes or ends mine.
 9. Nothing that arrives late on my older connection undoes what my newer one did.
+10. Callers who hold connections open, in other sessions or in none, can't keep me from resuming mine.
 
 ## Other rules that a user would notice
 - Anyone who can reach the relay may open a session, up to a quota for each address.
@@ -29,6 +30,9 @@
 - A limit never falls during a connection. A drop or a resume takes back borrowed room that wasn't used, and forgets the `want`.
 - Room that my own session frees, as when the other end drops, is announced at once. Room that other sessions free reaches a paused sender at the next message in its own session, which may be a `ping`.
 - An end that has never resumed counts as away from the moment of `open`.
+- No address has a cap on its connections, since the callers behind it may not be the same person.
+- A connection that the relay has already hung up on gives way before any other, even if its caller is still sending and may miss the `error` line.
+- One that gives way with `busy` may not get the answers to its last requests.
 - A connection that's ended partway through a write to it is reset, with no `error` line.
 - So is one whose download has stalled for 60 s, whatever it sends, and its session survives. Reading a kilobyte a second can count as stalled.
 - The memory check at startup counts all of `--memory-mib`, but only the sessions that fit.

@@ -14,6 +14,10 @@ A TCP relay that keeps a two-way byte stream alive while either end drops and re
 
 The process can hold a connection for each 640 KiB of its memory limit, which `STET_MEMORY` sets, up to about three quarters of the files that it may open. Each session needs two, and an eighth are kept spare. If fewer than `--max-sessions` fit, the relay says how many on standard error, and refuses an `open` beyond that with `too_many_sessions`. With `STET_MEMORY=480M`, it has 768 connections, and 336 sessions fit.
 
+Connections that haven't resumed give way, whatever they send. When there's no room for one more, the oldest is sent `error busy` and closed. One that has resumed is never closed to make room for another connection. NOTES.md has what can happen when memory itself is nearly full.
+
+A fast enough flood of new connections can't be told from real callers, and can keep them out for as long as it lasts. A caller's `resume` has to arrive before newer connections fill the places that resumed ends have left. Those are at least a 16th of all the connections, or 48 with `STET_MEMORY=480M`. A flood that outruns the relay altogether gets newcomers turned away with `busy`, or reset.
+
 ## A conversation
 You can type this into any TCP client that ends lines with a bare LF. `>` is sent, `<` is received, and the names in capitals stand for tokens. Ann passes the invitation to Bob in some other way.
 
@@ -87,17 +91,24 @@ These are proved of the relay's whole state, for each request that a connection 
 - Unacknowledged bytes never exceed the memory that the relay was given. Every stream has room for its reserve at all times, whatever the others have borrowed, up to position 2^55. After each message, resume or drop, both ends of that session have their share of the pool.
 - Each message, resume, drop or expiry that changes a session calls the one-line function that wakes its connections.
 - Each token and invitation has at least 16 random bytes, drawn for it alone. A wrong one is refused with `unknown_token`, whatever the session holds. Sessions aren't hidden altogether: a token shows how many were opened before it, and a limit shows how much of the pool is in use.
+- There are never so many sessions that their ends would take every connection.
 - Changing the state can't panic, short of counting 2^63 connections or sessions.
 
+These are proved of the relay's list of connections:
+- A newcomer gets a place unless ends that have resumed hold them all, and nobody gives way until the list is full.
+- The one that gives way is one that the relay has hung up on, or else the oldest that hasn't resumed. One that's listed as resumed keeps its place until it departs.
+
 These are proved of a connection:
+- It's put on that list before it's read from, and is marked there when it resumes. It closes the connection that the list names, and no other.
 - It resumes at most once, with the token and position that it parsed. It joins and resumes with the number that it got on arrival. A session that it opens counts against its own address. It passes each message that it has parsed to its session once, with the bytes that it read. It writes each batch of replies whole before it takes the next, or else stops.
-- It only writes in ways that refuse to go on after an unfinished write, so an `error` line can't land among the other end's bytes.
+- It only writes in ways that refuse to go on after an unfinished write, so an `error` line can't land among the other end's bytes. The one exception is `busy`, which only goes to a connection that's listed as not having resumed.
 - Once it has resumed, no read relies on the listener's idle timeout, which bytes sent to a caller would put off.
 - A line that's accepted is read as the command and the position that it spells. `data`, `end`, `ack`, `resumed` and `done` are written as the protocol says.
 
 The proofs take the language's libraries on trust, and don't follow bytes from one socket to the other. These are only tested:
 - Reading the options, which lines are accepted, the size on a `data` line, how tokens are spelled, and sending errors and the answers to `open`, `join` and `resume`.
 - That a writer which is woken gets its batch, that an ended connection counts as a drop, and so that streams keep moving and a close does finish.
+- That a connection which ends or is replaced gives up its place, and that closing one frees it in time for a newcomer. So it's tested, and not proved, that a crowd can't keep a caller out.
 - That expiry is checked every second, the timeouts, and shutdown.
 - That a full relay's sessions fit the memory that's checked at startup, whatever they carried before.
 
@@ -106,7 +117,7 @@ Nothing checks that comparing tokens takes constant time. Whether the process ha
 The process's whole memory has only been measured by hand. With the default 256 MiB full, it took 283 MiB, and each open connection adds its buffers to that.
 
 ## The code
-In src/, each of these builds on the one before: `backlog` keeps bytes by position, `stream` is one direction, `session` is two ends, and `relay` has all the sessions and the pool. `rules` says what each request does to a session, for the claims alone, so a change to the protocol goes there too. `wire` has the lines, and `talk` serves a connection. test/run.stet has a whole client, and test/cut_off.stet ends connections in the middle of a write, on real sockets.
+In src/, each of these builds on the one before: `backlog` keeps bytes by position, `stream` is one direction, `session` is two ends, and `relay` has all the sessions and the pool. `rules` says what each request does to a session, for the claims alone, so a change to the protocol goes there too. `lobby` decides which connection gives way, `wire` has the lines, and `talk` serves a connection. On real sockets, test/run.stet has a whole client, test/cut_off.stet ends connections in the middle of a write, and test/crowd.stet uses up the connections.
 
 The gate leaves out slow/silence.stet, which takes a minute. Run it after a change to how `talk` reads:
 

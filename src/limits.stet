@@ -42,5 +42,14 @@ pub fn Limits.sessions_that_fit(self) -> Size {
   min(@max_sessions, @connections * 7 / 16)
 }
 
+// How many connections may be open before one has to give way. The listener turns callers away when
+// it has none left, so half of the spare ones are for those that arrive while room is being made.
+pub fn Limits.lobby_capacity(self) -> Size {
+  // Ends that have resumed can't fill the lobby.
+  claim @sessions_that_fit() == 0 or 2 * @sessions_that_fit() < result
+
+  @connections - @connections / 16
+}
+
 // Roughly what the process needs for its sessions when they're all full.
 pub fn Limits.footprint(self) -> Size { @memory + @sessions_that_fit() * session_overhead }

@@ -5,6 +5,7 @@ import tasks
 import server/config
 import server/listener
 import ./limits { Limits, SessionCount }
+import ./lobby { Connections, Lobby }
 import ./relay { Relay, Sessions }
 import ./talk
 
@@ -46,7 +47,7 @@ fn serve(listening: listener.Options) {
     Log.line("only {fitting} sessions fit, as memory or open files limit the relay's connections")
   }
 
-  with Sessions = Relay(limits) {
+  with Sessions = Relay(limits), Connections = Lobby(limits.lobby_capacity()) {
     has_listened = listener.serve(
       options.listen.host,
       options.listen.port,

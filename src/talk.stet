@@ -2,6 +2,7 @@
 import net
 import tasks
 import server/listener
+import ./lobby { Connections }
 import ./refusal { Refusal }
 import ./relay { Sessions, changes_to }
 import ./session { ConnectionNumber, Seat }
@@ -16,6 +17,11 @@ pub const options: listener.Options = listener.Options {
   read_timeout: max_silence,
   shutdown_timeout: 4s,
   limits: tasks.Limits { cpu: :per_slice(10s), memory: 2 << 20 },
+  // The lobby decides who gives way. So the listener doesn't evict, has no cap for each address,
+  // and doesn't fill up with a queue of callers that the lobby hasn't seen.
+  evict_when_full: :never,
+  behind_proxy: true,
+  queues_new_callers: false,
   files_per_connection: 0,
   memory_per_connection: 5 * max_data_size,  // A segment in each direction, and their buffers.
 }
@@ -37,8 +43,14 @@ pub fn handle_connection(edit connection: listener.Connection) {
       and given == number
   }
 
+  // The lobby hears of it on arrival and when it resumes, and only `admit` closes another's socket.
+  claim before greet(_, number) { admit(number, _) returned _ }
+  claim after Sessions.resume(_, _, number) returned _ { Connections.seat(number) called }
+  claim never uses Net.close except [admit]
+
   // Nothing can follow a write that was cut short, where it would pass for the other end's bytes.
-  // The listener and Net.write itself see to that, but Net.write's other forms don't.
+  // The listener and Net.write itself see to that, but Net.write's other forms don't. `admit`
+  // only writes to a connection that hasn't resumed.
   claim never uses Net.write except [
     Net.write,
     listener.Connection.send,
@@ -47,6 +59,7 @@ pub fn handle_connection(edit connection: listener.Connection) {
     listener.Connection.read_line_or,
     listener.Connection.read_exact,
     listener.Connection.wait_for_more_input_or,
+    admit,
   ]
 
   converse(edit connection) catch Refusal(refusal) { connection.send(wire.encode(:error(refusal))) }
@@ -55,13 +68,23 @@ pub fn handle_connection(edit connection: listener.Connection) {
 // However a connection ends, even in a panic, this starts the clock on its caller's absence.
 unique type Occupant { seat: Seat } cleanup Sessions.leave(seat)
 
+// This gives up its place in the lobby in the same way.
+unique type Visitor { number: ConnectionNumber } cleanup Connections.depart(number)
+
 fn converse(edit connection: listener.Connection) {
   number = Sessions.number_connection()
+  _visitor = admit(number, connection.socket)
   (token, position) = greet(edit connection, number)
   (seat, progress) = Sessions.resume(token, position, number)
   _occupant = Occupant { seat }
-  connection.send(wire.encode(:resumed(progress)))
-  connection.flush()
+  Connections.seat(number)
+  tasks.cancel_when(
+    () => {
+      connection.send(wire.encode(:resumed(progress)))
+      connection.flush()
+    },
+    () => depart_if_unseated(seat),
+  )
 
   // Writing has a task of its own, so that a stalled download doesn't hold up an upload.
   socket = connection.socket
@@ -71,6 +94,42 @@ fn converse(edit connection: listener.Connection) {
   )
 }
 
+// Finds a new connection a place. It closes the one that gives way itself, and without waiting,
+// since that one's own task may be stuck in a write.
+fn admit(number: ConnectionNumber, socket: net.ConnId) -> Visitor {
+  claim Connections.arrive(number, socket) called
+  claim never uses Net.write except [Net.write_some]
+  claim before Net.write_some(to, _) {
+    last Connections.arrive returned some(:waiting(other)) and to == other
+  }
+
+  claim before Net.close(closed) {
+    last Connections.arrive returned some(:waiting(other) | :closing(other)) and closed == other
+  }
+
+  claim after Connections.arrive returned some(_) { Net.close called }
+
+  match Connections.arrive(number, socket) {
+    some(:closing(other)) => Net.close(other)
+    some(:waiting(other)) => {
+      _ = Net.write_some(other, wire.encode(:error(:busy)))
+      Net.close(other)
+    }
+    none => {}
+  }
+
+  Visitor { number }
+}
+
+// A caller that doesn't read can hold up its `resumed`. It mustn't keep its place by that, once it
+// has lost its seat. This runs until it's canceled.
+fn depart_if_unseated(seat: Seat) {
+  if changes_to(seat.session).wait_until(test: () => not Sessions.is_seated(seat)) {
+    Connections.depart(seat.connection)
+    _ = tasks.sleep(forever)
+  }
+}
+
 // Hands out tokens until the caller asks to resume, and returns its token and position.
 fn greet(edit connection: listener.Connection, number: ConnectionNumber) -> (Token, Size) {
   // Each request is passed on as it was read, and a session counts against its caller's address.
@@ -78,6 +137,7 @@ fn greet(edit connection: listener.Connection, number: ConnectionNumber) -> (Tok
     last wire.parse_greeting returned asked and asked == :resume(result.0, result.1)
   }
 
+  claim before wire.parse_greeting(_) { last Net.is_open returned true }
   claim before Sessions.join(invitation, on) {
     last wire.parse_greeting returned asked and asked == :join(invitation) and on == number
   }
@@ -90,7 +150,11 @@ fn greet(edit connection: listener.Connection, number: ConnectionNumber) -> (Tok
 
   loop {
     connection.mark_idle()
-    match wire.parse_greeting(connection.read_line(max_line_size)) {
+    line = connection.read_line(max_line_size)
+
+    // A connection that has given way may still have requests in its buffer.
+    if not Net.is_open(connection.socket) { fail listener.EndReason.closed }
+    match wire.parse_greeting(line) {
       :open => {
         (token, invitation) = Sessions.open(connection.source())
         connection.send(wire.encode(:opened(token, invitation)))

@@ -108,10 +108,25 @@ fn a_crowd_gives_way(port: net.Port, request: Request, keeps_sending: Bool) {
   client.stop_relay(server)
 }
 
+// The relay is paused while the callers dial, so that it finds them all waiting at once.
+fn a_burst_gets_in(port: net.Port) {
+  server = start_relay(port, [])
+  tokens = dial(port, connection => open_session(edit connection))
+  _ = Exec.signal(server, :stop, false)
+  var crowd = List.filled_by(1000, _ => Caller(port))
+  _ = Exec.signal(server, :cont, false)
+
+  _ = resumed(port, tokens[0])
+  if crowd[0].connection.read_line(128) != "error busy" { panic("the oldest didn't give way") }
+  crowd[999].check("resume {tokens[1]} 0", "resumed 0 16384")
+  client.stop_relay(server)
+}
+
 fn main() {
   port = settings.port("PORT") else panic("PORT isn't set")
   every_end_can_connect(port)
   starts_anyway(port)
+  a_burst_gets_in(port)
   for request in Request.all {
     for keeps_sending in [false, true] { a_crowd_gives_way(port, request, keeps_sending) }
   }

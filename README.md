@@ -12,7 +12,7 @@ A TCP relay that keeps a two-way byte stream alive while either end drops and re
 | `--max-sessions-per-address` | 1024 | Sessions opened by one address. Raise it behind a proxy |
 | `--max-absence` | 1h | How long an end may stay away before its session can expire |
 
-The process can hold a connection for each 640 KiB of its memory limit, which `STET_MEMORY` sets, up to about three quarters of the files that it may open. Each session needs two, and an eighth are kept spare. If fewer than `--max-sessions` fit, the relay says how many on standard error, and refuses an `open` beyond that with `too_many_sessions`. With `STET_MEMORY=480M`, it has 768 connections, and 336 sessions fit.
+The process can hold a connection for each 640 KiB of its memory limit, which `STET_MEMORY` sets, up to about three quarters of the files that it may open. Each session needs two, and an eighth are kept spare, or more in a very small relay. If fewer than `--max-sessions` fit, the relay says how many on standard error, and refuses an `open` beyond that with `too_many_sessions`. With `STET_MEMORY=480M`, it has 768 connections, and 336 sessions fit.
 
 Connections that haven't resumed give way, whatever they send. When there's no room for one more, the oldest is sent `error busy` and closed. One that has resumed is never closed to make room for another connection. NOTES.md has what can happen when memory itself is nearly full.
 

@@ -33,13 +33,22 @@ pub fn Limits.pool(self) -> Memory {
   @memory / 2
 }
 
-// How many sessions may exist at once. Each needs two connections, and an eighth of all the
-// connections is kept spare, for takeovers and newcomers.
+// The connections that are kept for takeovers and newcomers. That's an eighth of them, or up to
+// half in a relay so small that an eighth wouldn't cover a few callers arriving together.
+fn Limits.spare_connections(self) -> Size {
+  max(@connections.ceil_div(8), min(@connections.ceil_div(2), 16))
+}
+
+// How many sessions may exist at once, when each needs two connections.
 pub fn Limits.sessions_that_fit(self) -> Size {
   claim result <= @max_sessions and 8 * 2 * result <= 7 * @connections
-  claim result == @max_sessions or 8 * 2 * (result + 1) > 7 * @connections  // No more would fit.
 
-  min(@max_sessions, @connections * 7 / 16)
+  // No more would fit, with an eighth of the connections spare, or else 16 of them.
+  claim result == @max_sessions
+    or 8 * 2 * (result + 1) > 7 * @connections
+    or 2 * (result + 1) > @connections - 16
+
+  min(@max_sessions, (@connections - @spare_connections()) / 2)
 }
 
 // How many connections may be open before one has to give way. The listener turns callers away when
@@ -48,7 +57,7 @@ pub fn Limits.lobby_capacity(self) -> Size {
   // Ends that have resumed can't fill the lobby.
   claim @sessions_that_fit() == 0 or 2 * @sessions_that_fit() < result
 
-  @connections - @connections / 16
+  @connections - @spare_connections() / 2
 }
 
 // Roughly what the process needs for its sessions when they're all full.

@@ -516,7 +516,8 @@ test "a session that nobody uses gives its place back" {
   })
 }
 
-// A scene has no memory limit, so this sets the number of connections. 7 sessions fit.
+// A scene has no memory limit, so this sets the number of connections. 4 sessions fit, and a
+// 13th connection makes another give way.
 fn small_relay() -> u8 {
   serve(listener.Options { ..talk.options, max_connections: 16 }) catch _ { return 1 }
   0
@@ -555,7 +556,7 @@ fn Habit.request(self, token: Str, invitation: Str) -> Text {
 
 test "whatever a crowd sends, I can resume, and no end that has resumed gives way" {
   with_small_relay(() => {
-    (habit, keeps_sending, pairs) = (each(Habit.all), each(false, true), each(1, 6))
+    (habit, keeps_sending, pairs) = (each(Habit.all), each(false, true), each(1, 3))
     tokens = List.filled_by(pairs, i => connect_pair("ann-{i}", "bob-{i}"))
     (token, invitation) = open("eve")
     _ = send("ann-0", "data 0 2\nh")
@@ -582,7 +583,7 @@ test "whatever a crowd sends, I can resume, and no end that has resumed gives wa
 test "callers that return at once all get in, and only the oldest of a crowd give way" {
   with_small_relay(() => {
     tokens = List.filled_by(3, i => connect_pair("ann-{i}", "bob-{i}"))
-    for i in 0..9 { _ = receive("crowd-{i}") }
+    for i in 0..6 { _ = receive("crowd-{i}") }
 
     answers = simulate(only: [], () => tasks.map_index(3, i => {
       wait(i * 1ms)
@@ -591,7 +592,7 @@ test "callers that return at once all get in, and only the oldest of a crowd giv
 
     expect answers.all(answer => answer == "resumed 0 16384\n")
     expect_error("crowd-0", "", "busy")
-    for i in 3..9 { expect not write_bytes("crowd-{i}", "", 1s).is_closed() }
+    for i in 3..6 { expect not write_bytes("crowd-{i}", "", 1s).is_closed() }
   })
 }
 

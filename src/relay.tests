@@ -10,8 +10,9 @@ test "one address can't take every session" {
 }
 
 test "sessions stop at what the connections allow, and a reserve doesn't grow for that" {
-  var relay = Relay(Limits { ..tight, connections: 16 })
-  for _ in 0..7 {
+  (connections, fitting) = each((2, 0), (16, 4), (64, 24), (160, 70))
+  var relay = Relay(Limits { ..tight, connections })
+  for _ in 0..fitting {
     (token, _) = relay.open(1)
     expect relay.resume(token, 0, 1).1.limit == 8
   }

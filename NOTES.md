@@ -1,7 +1,7 @@
 # Notes
 
 ## Open questions about the spec
-- **May a resumed caller be closed when memory is nearly full?** If the streams take most of the process's memory, and hundreds of callers stop in the middle of a `data` message, the listener sends some of those `busy`. Their sessions survive, and they can resume. It's been seen with `--memory-mib 320 --max-sessions 336` under `STET_MEMORY=480M`, and not with the default options. The alternative is to count each connection's buffers in the startup check, which would refuse settings that start today.
+None.
 
 ## Rules that must always hold
 1. I receive the other side's bytes exactly once and in order, however often either of us drops.
@@ -14,6 +14,9 @@
 8. A request in another session never changes or ends mine.
 9. Nothing that arrives late on my older connection undoes what my newer one did.
 10. Callers who hold connections open, in other sessions or in none, can't keep me from resuming mine.
+11. What my client writes out is always the start of what the other client read, with nothing lost, repeated or reordered, wherever connections break.
+12. My client exits with 0 only when both streams have been written out whole.
+13. A stream that was cut short is never passed on as ended.
 
 ## Other rules that a user would notice
 - Anyone who can reach the relay may open a session, up to a quota for each address.
@@ -33,7 +36,14 @@
 - No address has a cap on its connections, since the callers behind it may not be the same person.
 - A connection that the relay has already hung up on gives way before any other, even if its caller is still sending and may miss the `error` line.
 - One that gives way with `busy` may not get the answers to its last requests.
+- When memory is nearly full, a caller that has stopped inside a `data` message may be sent `busy`, and its session survives.
 - A connection that's ended partway through a write to it is reset, with no `error` line.
 - So is one whose download has stalled for 60 s, whatever it sends, and its session survives. Reading a kilobyte a second can count as stalled.
 - The memory check at startup counts all of `--memory-mib`, but only the sessions that fit.
 - A stream can carry 2^55 bytes, where its limit stops rising.
+- A client's outage runs from when it notices the break until it gets `resumed`. A first connection that's accepted and then breaks starts one too.
+- After a lost `opened`, the client opens another session. The first counts against the relay's limits until it expires.
+- An invitation that isn't one word of visible ASCII is a bad command line. The relay judges any other.
+- A client never prints a line of the relay's that it can't read, since a token may be in it.
+- A client that fails doesn't wait to write out the bytes that it still holds.
+- A stream to a service counts as written out whole once the service's machine has taken every byte. If a service resets after closing its own direction, the client notices when it next has bytes or an end to pass on.

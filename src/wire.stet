@@ -23,6 +23,11 @@ pub type Reply =
   | done
   | error(Refusal)
 
+// What a relay can send a client that the protocol rules out.
+pub table Violation   | description: Str {
+  impossible_progress | "an impossible position or limit"
+}
+
 pub fn parse_greeting(line: [u8]) -> Greeting fails Refusal {
   claim if succeeds { is_greeting(line.utf8_lossy().bytes.word_list(), result) }
 

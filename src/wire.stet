@@ -26,6 +26,8 @@ pub type Reply =
 // What a relay can send a client that the protocol rules out.
 pub table Violation   | description: Str {
   impossible_progress | "an impossible position or limit"
+  misplaced_data | "bytes that aren't the next of the stream"
+  misplaced_end | "an end marker that isn't after the last byte"
 }
 
 pub fn parse_greeting(line: [u8]) -> Greeting fails Refusal {

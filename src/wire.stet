@@ -23,11 +23,26 @@ pub type Reply =
   | done
   | error(Refusal)
 
+// A client passes tokens on without looking inside. This keeps one from breaking up its line.
+pub type Word = Text where is_word(it), "has to be one word"
+
+// A reply's line, as a client reads it. The bytes that follow `data` are read as they arrive.
+pub type ReplyLine =
+  | opened(token: Word, invitation: Word)
+  | joined(Word)
+  | resumed(Progress)
+  | data(at: Size, size: Size)
+  | end(at: Size)
+  | ack(Progress)
+  | done
+  | error(Refusal)
+
 // What a relay can send a client that the protocol rules out.
 pub table Violation   | description: Str {
+  bad_line            | "a line that isn't part of the protocol"
   impossible_progress | "an impossible position or limit"
-  misplaced_data | "bytes that aren't the next of the stream"
-  misplaced_end | "an end marker that isn't after the last byte"
+  misplaced_data      | "bytes that aren't the next of the stream"
+  misplaced_end       | "an end marker that isn't after the last byte"
 }
 
 pub fn parse_greeting(line: [u8]) -> Greeting fails Refusal {
@@ -55,6 +70,34 @@ pub fn parse_message<E>(line: [u8], read_bytes: fn(Size) -> List<u8> fails E) ->
     ["bye"] => :bye
     else => fail Refusal.bad_request
   }
+}
+
+pub fn parse_reply(line: [u8]) -> ReplyLine fails Violation {
+  parse_reply_words(line.utf8_lossy().words().list()) catch _ { fail :bad_line }
+}
+
+fn parse_reply_words(words: [Str]) -> ReplyLine fails Refusal {
+  match words {
+    ["opened", token, invitation] => :opened(parse_word(token), parse_word(invitation))
+    ["joined", token] => :joined(parse_word(token))
+    ["resumed", received, limit] => :resumed(parse_progress(received, limit))
+    ["data", at, size] => :data(parse_number(at), parse_data_size(size))
+    ["end", at] => :end(parse_number(at))
+    ["ack", received, limit] => :ack(parse_progress(received, limit))
+    ["done"] => :done
+    ["error", reason] => :error(Refusal.from_name(reason) else fail :bad_request)
+    else => fail :bad_request
+  }
+}
+
+fn parse_progress(received: Str, limit: Str) -> Progress fails Refusal {
+  Progress { received: parse_number(received), limit: parse_number(limit) }
+}
+
+fn parse_word(word: Str) -> Word fails Refusal { Word.of(word) else fail :bad_request }
+
+fn is_word(text: Str) -> Bool {
+  not text.is_empty() and text.bytes.all(byte => byte is '!'..='~')
 }
 
 fn parse_token(word: Str) -> Token fails Refusal { Token.parse(word) else fail :unknown_token }
@@ -88,6 +131,16 @@ pub fn encode(reply: Reply) -> List<u8> {
     :ack(progress) => line("ack {progress.received} {progress.limit}")
     :done => line("done")
     :error(refusal) => line("error {refusal.name}")
+  }
+}
+
+pub fn encode_message(message: Message) -> List<u8> {
+  match message {
+    :segment(segment) => encode(:segment(segment))
+    :ack(position) => line("ack {position}")
+    :want(position) => line("want {position}")
+    :ping => line("ping")
+    :bye => line("bye")
   }
 }
 

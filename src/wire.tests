@@ -31,3 +31,27 @@ test "data may have from 0 to 65536 bytes" {
 expect parsed(
   each("", "data 0", "data 0 65537", "end", "ack +1", "ack 1 2", "want 1.0", "PING")
 ) fails :bad_request
+
+test "the relay reads what a client writes" (message: Message) {
+  encoded = encode_message(message)
+  (first, following) = encoded.cut('\n')
+  expect following is some(bytes) and parsed(first.utf8_lossy(), bytes) == message
+}
+
+fn read_back(reply: Reply) -> ReplyLine { parse_reply(encode(reply).cut('\n').0) }
+
+test "a client reads what the relay writes" (progress: Progress, at: Size, refusal: Refusal) {
+  (token, invitation) = (Token.random(SessionId(1)), Token.random(SessionId(1)))
+  expect read_back(:opened(token, invitation)) == :opened(token.encode(), invitation.encode())
+  expect read_back(:joined(token)) == :joined(token.encode())
+  expect read_back(:resumed(progress)) == :resumed(progress)
+  expect read_back(:segment(:data(at, "a\nb"))) == :data(at, 3)
+  expect read_back(:segment(:end(at))) == :end(at)
+  expect read_back(:ack(progress)) == :ack(progress)
+  expect read_back(:done) == :done
+  expect read_back(:error(refusal)) == :error(refusal)
+}
+
+expect parse_reply(
+  each("", "data 0 65537", "ack 1", "end -1", "done 1", "error", "error new", "joined a\0")
+) fails :bad_line

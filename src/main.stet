@@ -1,9 +1,10 @@
-// Reads the operator's settings, and starts the relay. README.md describes the protocol.
+// Starts the relay with the operator's settings, or else a client. README.md describes both.
 import cli
 import net
 import tasks
 import server/config
 import server/listener
+import ./client
 import ./limits { Limits, SessionCount }
 import ./lobby { Connections, Lobby }
 import ./relay { Relay, Sessions }
@@ -13,19 +14,38 @@ type Mebibytes = Int where 1 <= it <= 1 << 20
 type Absence = Duration where it >= 1s
 
 // Relays two-way byte streams, and keeps them alive while either end drops and returns.
-data Options is cli.Cli {
-  listen: net.Address,  // where callers connect
+data Options {
+  command: client.Command?,
+  listen: net.Address?,  // where callers connect, which a relay needs
   memory_mib: Mebibytes = 256,  // the room for unacknowledged bytes, for all sessions together
   max_sessions: SessionCount = 4096,  // how many sessions may exist at once
   max_sessions_per_address: SessionCount = 1024,  // how many of those one address may have opened
   max_absence: Absence = 1h,  // how long an end may stay away before its session can expire
 }
 
-// The exit code is 2 for a bad option, and 1 for any other failure.
-fn main() { serve(talk.options) }
+Options is cli.Cli { command as "COMMAND" }
 
-fn serve(listening: listener.Options) {
+// The exit code is 2 for a bad option, and 1 for any other failure.
+pub fn main() { run(talk.options) }
+
+fn run(listening: listener.Options) {
   options = cli.read<Options>("relay")
+  command = options.command else return serve(options, listening)
+
+  // The limits in package.stet need a single type, so `cli` lets a command have these options too.
+  if Env.args().any(word => is_relay_option(word)) {
+    fail cli.invalid("relay", "open and join don't take the relay's options")
+  }
+
+  client.run(command)
+}
+
+fn is_relay_option(word: Str) -> Bool {
+  word.starts_with("--listen") or word.starts_with("--memory-mib") or word.starts_with("--max-")
+}
+
+fn serve(options: Options, listening: listener.Options) {
+  address = options.listen else fail cli.invalid("relay", "--listen is needed")
   limits = Limits {
     memory: options.memory_mib << 20,
     max_sessions: options.max_sessions,
@@ -49,10 +69,10 @@ fn serve(listening: listener.Options) {
 
   with Sessions = Relay(limits), Connections = Lobby(limits.lobby_capacity()) {
     has_listened = listener.serve(
-      options.listen.host,
-      options.listen.port,
+      address.host,
+      address.port,
       listening,
-      port => Console.line("listening on {options.listen.line_with_port(port)}"),
+      port => Console.line("listening on {address.line_with_port(port)}"),
       connection => talk.handle_connection(edit connection),
       talk.send_goodbye,
       background: expire_sessions,

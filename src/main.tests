@@ -519,7 +519,7 @@ test "a session that nobody uses gives its place back" {
 // A scene has no memory limit, so this sets the number of connections. 4 sessions fit, and a
 // 13th connection makes another give way.
 fn small_relay() -> u8 {
-  serve(listener.Options { ..talk.options, max_connections: 16 }) catch _ { return 1 }
+  run(listener.Options { ..talk.options, max_connections: 16 }) catch _ { return 1 }
   0
 }
 

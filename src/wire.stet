@@ -38,8 +38,9 @@ pub type ReplyLine =
   | error(Refusal)
 
 // What a relay can send a client that the protocol rules out.
-pub table Violation   | description: Str {
+pub table Violation   | description: LogLine {
   bad_line            | "a line that isn't part of the protocol"
+  out_of_turn         | "a reply out of turn"
   impossible_progress | "an impossible position or limit"
   misplaced_data      | "bytes that aren't the next of the stream"
   misplaced_end       | "an end marker that isn't after the last byte"

@@ -1,0 +1,130 @@
+// One of a client's connections to the relay.
+import net
+import tasks
+import ./pipe { Pipe }
+import ./stream { max_data_size }
+import ./wire { ReplyLine, Violation, Word, max_line_size }
+
+const max_silence = 15s
+const ping_interval = 5s
+const max_bye_time = 1s
+
+// This connection is of no more use, but another may be.
+pub type Break {}
+
+pub type Link { socket: net.ConnId, unread: List<u8> = [] }
+
+pub fn Link.new(socket: net.ConnId) -> Link { Link { socket } }
+
+// Returns this end's token, and the invitation.
+pub fn Link.open(edit self) -> (Word, Word) {
+  :opened(token, invitation) = @ask("open") else fail Violation.out_of_turn
+  (token, invitation)
+}
+
+pub fn Link.join(edit self, invitation: Word) -> Word {
+  :joined(token) = @ask("join {invitation}") else fail Violation.out_of_turn
+  token
+}
+
+pub fn Link.resume(edit self, token: Word) {
+  position = Pipe.resume_download()
+  :resumed(progress) = @ask("resume {token} {position}") else fail Violation.out_of_turn
+  Pipe.resume_upload(progress)
+}
+
+// Only a read decides that a connection is over. After a failed write, the relay's reason may still
+// be waiting to be read.
+fn Link.ask(edit self, request: Str) -> ReplyLine {
+  _ = Net.write(@socket, "{request}\n")
+  @read_reply()
+}
+
+// Carries both streams on a link that has resumed, until they're done.
+pub fn Link.carry(edit self) {
+  claim if succeeds { Link.read_until_done returned _ }
+
+  socket = @socket
+  tasks.cancel_when(
+    () => @read_until_done(),
+    () => {
+      write_messages(socket)
+      _ = tasks.sleep(forever)
+    },
+  )
+
+  // Closing before the relay does could reset the connection, and lose the `bye`.
+  tasks.limit_waits(max_bye_time, () => {
+    _ = Net.write(socket, wire.encode_message(:bye))
+    while Net.read(socket, edit @unread, max_data_size) is :ok(_) { @unread.clear() }
+  })
+}
+
+// Pings go out even among other messages, since the relay doesn't answer an `ack` or a `want`.
+fn write_messages(socket: net.Conn) {
+  var ping_at = Clock.monotonic() + ping_interval
+  while tasks.yield_now() {
+    until_ping = ping_at - Clock.monotonic()
+    next: wire.Message? = if until_ping <= 0s { :ping } else { Pipe.next_message() }
+    if next is some(message) {
+      if Net.write(socket, wire.encode_message(message)) is not :sent { return }
+      if message is :ping { ping_at = Clock.monotonic() + ping_interval }
+    } else {
+      _ = pipe.changes.wait(until_ping)
+    }
+  }
+}
+
+fn Link.read_until_done(edit self) {
+  claim if succeeds {
+    last Link.read_reply returned :done and last Pipe.is_complete returned true
+  }
+
+  loop {
+    match @read_reply() {
+      :data(at, size) => @read_data(at, size)
+      :end(at) => Pipe.receive(:end(at))
+      :ack(progress) => Pipe.acknowledge(progress)
+      :done if Pipe.is_complete() => return
+      else => fail Violation.out_of_turn
+    }
+  }
+}
+
+// Passes bytes on as they arrive, so that a download gains even from a message that's cut short.
+fn Link.read_data(edit self, at: Size, size: Size) {
+  var taken = 0
+  loop {
+    count = min(@unread.size, size - taken)
+    Pipe.receive(:data(at + taken, @unread[..count]))
+    @unread.remove_range(0, count)
+    taken += count
+    if taken == size { return }
+    @read_more()
+  }
+}
+
+fn Link.read_reply(edit self) -> ReplyLine {
+  reply = wire.parse_reply(@read_line())
+  if reply is :error(:busy | :replaced) { fail Break {} }
+  if reply is :error(refusal) { fail refusal }
+  reply
+}
+
+fn Link.read_line(edit self) -> List<u8> {
+  loop {
+    if @unread.first_items(max_line_size + 1).find('\n') is some(size) {
+      line = copy @unread[..size]
+      @unread.remove_range(0, size + 1)
+      return line
+    }
+
+    if @unread.size > max_line_size { fail Violation.bad_line }
+    @read_more()
+  }
+}
+
+fn Link.read_more(edit self) {
+  outcome = tasks.limit_waits(max_silence, () => Net.read(@socket, edit @unread, max_data_size))
+  if outcome is not :ok(_) { fail Break {} }
+}

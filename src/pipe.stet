@@ -1,0 +1,85 @@
+// Both streams at a client. Its input, its output and its link to the relay share them.
+import tasks
+import ./download { Download }
+import ./stream { Segment }
+import ./upload { Upload }
+import ./wire { Message, Progress, Violation }
+
+pub const changes = tasks.Notify.new()
+
+pub shared port Pipe = Streams {
+  has_room_for_input,
+  add_input,
+  end_input,
+  next_output,
+  mark_written,
+  resume_download,
+  resume_upload,
+  acknowledge,
+  receive,
+  next_message,
+  is_complete,
+}
+
+pub type Streams { upload: Upload = Upload(), download: Download = Download() }
+  claim every method except [add_input] { @upload.history() == (old @upload).history() }
+  claim every method except [end_input] { @upload.is_ended == old @upload.is_ended }
+  claim every method except [mark_written] { @download.written == old @download.written }
+
+pub fn Streams.new() -> Streams { Streams {} }
+
+pub fn Streams.has_room_for_input(self) -> Bool { @upload.has_room() }
+
+// Returns false if no stream can be that long.
+pub fn Streams.add_input(edit self, bytes: [u8]) -> Bool {
+  changes.wake_all()
+  @upload.append(bytes)
+}
+
+pub fn Streams.end_input(edit self) {
+  @upload.end()
+  changes.wake_all()
+}
+
+pub fn Streams.next_output(self) -> Segment? { @download.next_output() }
+
+pub fn Streams.mark_written(edit self, segment: Segment) {
+  @download.mark_written(segment)
+  changes.wake_all()
+}
+
+pub fn Streams.resume_download(edit self) -> Size { @download.resume() }
+
+pub fn Streams.resume_upload(edit self, progress: Progress) fails Violation {
+  @upload.resume(progress)
+  changes.wake_all()
+}
+
+pub fn Streams.acknowledge(edit self, progress: Progress) fails Violation {
+  @upload.acknowledge(progress)
+  changes.wake_all()
+}
+
+pub fn Streams.receive(edit self, segment: Segment) fails Violation {
+  @download.receive(segment)
+  changes.wake_all()
+}
+
+// Bytes go last, so that a long upload doesn't hold up the download or its own request for room.
+pub fn Streams.next_message(edit self) -> Message? {
+  claim if result is some(:ack(position)) { position == @download.written }
+  claim if result is some(:want(position)) { position == @upload.history().size }
+  claim if result is some(:segment(:data(at, bytes))) { appears_at(@upload.history(), bytes, at) }
+  claim if result is some(:segment(:end(at))) { @upload.is_ended and at == @upload.history().size }
+
+  if @download.next_ack() is some(position) { return :ack(position) }
+  if @upload.next_want() is some(position) { return :want(position) }
+  :segment(try @upload.next_segment())
+}
+
+// Whether this end has done all that has to come before `done`.
+pub fn Streams.is_complete(self) -> Bool {
+  claim result == (@upload.is_sent() and @download.is_written())
+
+  @upload.is_sent() and @download.is_written()
+}

@@ -1,0 +1,22 @@
+// What the client's scenes are set up with.
+import server/scenarios { HostProcess, becomes_true }
+import ./main as program
+
+pub const relay_address = "127.0.0.1:8090"
+
+pub fn with_relay(flags: [Str], scenario: fn()) {
+  scenarios.run(program.main, settings: ["--listen", relay_address] + flags, scenario)
+}
+
+pub fn invitation_of(opener: HostProcess) -> Text {
+  expect becomes_true(1s, () => opener.stderr().contains("invitation "))
+  printed = opener.stderr()
+  [invitation] = printed.lines().filter_map(line => line.strip_prefix("invitation "))
+    else panic("there should be one invitation")
+  invitation
+}
+
+pub fn expect_success(process: HostProcess, output: [u8]) {
+  expect process.wait_for_exit(1m) == 0
+  expect process.stdout_bytes() == output
+}

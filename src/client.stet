@@ -2,56 +2,46 @@
 import cli
 import error
 import io
-import net
 import settings { Peer }
 import tasks
-import ./link { Break, Link }
+import ./caller { Caller }
 import ./local
 import ./pipe { Pipe, Streams }
 import ./refusal { Refusal }
 import ./wire { Violation, Word }
 
 pub type Command =
-  | open(relay: Peer)                    // start a session, and print its invitation
-  | join(relay: Peer, invitation: Word)  // become a session's second end
+  | open(relay: Peer, Options)                    // start a session, and print its invitation
+  | join(relay: Peer, invitation: Word, Options)  // become a session's second end
 
 pub Command is cli.Cli
 
+type Patience = Duration where it >= 1s
+
+pub data Options {
+  give_up: Patience = 1h,  // how long one outage may last
+}
+
+pub Options is cli.Cli { give_up as "--give-up TIME" }
+
 pub fn run(command: Command) {
   match command {
-    :open(relay) => carry(Caller { relay, invitation: none })
-    :join(relay, invitation) => carry(Caller { relay, invitation })
+    :open(relay, options) => carry(relay, none, options)
+    :join(relay, invitation, options) => carry(relay, invitation, options)
   }
 }
 
 // The first of these tasks to fail cancels the others.
-fn carry(take caller: Caller) {
+fn carry(relay: Peer, invitation: Word?, options: Options) {
+  var end = Caller(relay, invitation, options.give_up)
   with Pipe = Streams() {
-    _ = tasks.all(() => caller.call(), local.read_input, local.write_output) catch e {
+    _ = tasks.all(() => end.call(), local.read_input, local.write_output) catch e {
       match e {
         Refusal(refusal) => fail error.other("the relay said {refusal.name}")
         Violation(violation) => fail error.other("the relay sent {violation.description}")
-        Break(_) => fail error.other("the relay's connection broke")
         io.Error(reason) => fail reason
         error.Error(reason) => fail reason
       }
     }
   }
-}
-
-type Caller { relay: Peer, invitation: Word? }
-
-fn Caller.call(self) {
-  socket = net.connect(@relay.host, @relay.port)
-  var connection = Link(socket.id())
-  token = @ask_for_token(edit connection)
-  connection.resume(token)
-  connection.carry()
-}
-
-fn Caller.ask_for_token(self, edit connection: Link) -> Word {
-  if @invitation is some(invitation) { return connection.join(invitation) }
-  (token, invitation) = connection.open()
-  io.print_error("invitation {invitation}")
-  token
 }

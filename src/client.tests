@@ -1,5 +1,7 @@
 // These tests run real clients and a real relay on a simulated network and clock.
+import random
 import server/scenarios { HostProcess, becomes_true, run_command, start_command, wait }
+import ./proxy { Fault, with_proxy }
 import ./stage { expect_success, invitation_of, relay_address, with_relay }
 
 with scenarios
@@ -58,6 +60,7 @@ const bad_command_lines: [Str] = [
   "",
   "open",
   "open nowhere",
+  "open 127.0.0.1:8090 --give-up 999ms",
   "join 127.0.0.1:8090",
   "join 127.0.0.1:8090 é",
   "open 127.0.0.1:8090 --max-absence 1h",
@@ -77,6 +80,105 @@ test "a client whose output fails exits with 1, and so does the other end in tim
     if each(false, true) { bob.close_input() }
     send_all(ann, "hello")
     expect bob.wait_for_exit(1s) == 1
+    expect notices(bob) == ["error:"] and bob.stderr().contains("standard output")
     expect ann.wait_for_exit(5s) == 1 and ann.stderr().contains("expired")
+  })
+}
+
+// Starts a session whose ends each reach the relay through a proxy with a fault.
+fn with_faults(anns: Fault, bobs: Fault, scenario: fn(HostProcess, HostProcess)) {
+  with_relay([], () => with_proxy(9001, anns, () => with_proxy(9002, bobs, () => {
+    (ann, bob) = start_pair("127.0.0.1:9001", "127.0.0.1:9002")
+    scenario(ann, bob)
+  })))
+}
+
+// The first word of each line on standard error, apart from the invitation's.
+fn notices(process: HostProcess) -> List<Text> {
+  printed = process.stderr()
+  printed.lines().map(line => "{line.cut(' ').0}").filter(word => word != "invitation")
+}
+
+const one_outage: List<Text> = ["reconnecting", "reconnected"]
+
+test "a client carries on after any reply is lost, or is replaced by busy or replaced" {
+  lost = each("opened", "joined", "resumed", "ack", "data", "end", "done")
+  fault = Fault.cut_at(lost, each("", "error busy\n", "error replaced\n", "erro"))
+  with_faults(fault, fault, (ann, bob) => {
+    send_all(ann, "abc")
+    send_all(bob, "xy")
+    expect_success(ann, "xy")
+    expect_success(bob, "abc")
+    expect ann.stderr().count("invitation") == 1
+    expect notices(ann) == if lost == "joined" { [] } else { one_outage }
+    expect notices(bob) == if lost == "opened" { [] } else { one_outage }
+  })
+}
+
+fn noise(seed: Int, size: Size) -> List<u8> {
+  var rng = random.new(seed)
+  List.filled_by(size, _ => u8(rng.below(256)))
+}
+
+test "both streams arrive whole, wherever connections are cut" {
+  (size, most) = each((100, 300), (200_000, 50_000))
+  seed = each(0..4)
+  with_faults(:cut_within(most, seed), :cut_within(most, seed + 4), (ann, bob) => {
+    send_all(ann, noise(1, size))
+    send_all(bob, noise(2, size))
+    expect_success(ann, noise(2, size))
+    expect_success(bob, noise(1, size))
+  })
+}
+
+test "a connection that goes silent is replaced, and an idle one isn't" {
+  with_faults(:healthy, :silent_at("data 1 1"), (ann, bob) => {
+    ann.type_text("a")
+    wait(1s)
+    expect bob.stdout() == "a"
+    ann.type_text("b")
+    wait(13s)
+    expect bob.stdout() == "a" and bob.stderr() == ""
+    wait(3s)
+    expect bob.stdout() == "ab" and notices(bob) == one_outage
+    wait(70s)
+    expect notices(bob) == one_outage and notices(ann).is_empty()
+  })
+}
+
+test "a client gives up when an outage has lasted --give-up, though its input is open" {
+  with_relay([], () => {
+    doomed = start_command("--listen 127.0.0.1:9000")
+    wait(1s)
+    ann = start_command("open 127.0.0.1:9000 --give-up 3s")
+    wait(10s)
+    doomed.signal(:kill)
+    expect ann.wait_for_exit(2900ms) is none
+    expect ann.wait_for_exit(500ms) == 1
+    expect notices(ann) == ["reconnecting", "error:"] and ann.stderr().contains("gave up")
+  })
+}
+
+// What a relay sends in place of a reply, and the reason that the client then gives.
+const fatal_replies: [(Str, Str, Str)] = [
+  ("joined", "joined secret secret\n", "isn't part of the protocol"),
+  ("joined", "error too_many_sessions\n", "too_many_sessions"),
+  ("resumed", "joined secret\n", "out of turn"),
+  ("resumed", "resumed 1 16384\n", "impossible position"),
+  ("data", "done\n", "out of turn"),
+  ("data", "data 1 1\nx", "aren't the next"),
+  ("data", "end 1\n", "isn't after the last byte"),
+  ("data", "ack 0 1\n", "impossible position"),
+  ("data", "error bad_position\n", "bad_position"),
+]
+
+test "any other error, or a reply that the protocol rules out, ends a client" {
+  (lost, reply, reason) = each(fatal_replies)
+  with_faults(:healthy, :cut_at(lost, reply), (ann, bob) => {
+    bob.close_input()
+    send_all(ann, "abc")
+    expect bob.wait_for_exit(1s) == 1 and bob.stdout() == ""
+    expect bob.stderr().contains(reason) and not bob.stderr().contains("secret")
+    expect ann.wait_for_exit(5s) is none
   })
 }

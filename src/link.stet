@@ -12,9 +12,9 @@ const max_bye_time = 1s
 // This connection is of no more use, but another may be.
 pub type Break {}
 
-pub type Link { socket: net.ConnId, unread: List<u8> = [] }
+pub type Link { socket: net.Conn, unread: List<u8> = [] }
 
-pub fn Link.new(socket: net.ConnId) -> Link { Link { socket } }
+pub fn Link.new(take socket: net.Conn) -> Link { Link { socket } }
 
 // Returns this end's token, and the invitation.
 pub fn Link.open(edit self) -> (Word, Word) {
@@ -44,7 +44,7 @@ fn Link.ask(edit self, request: Str) -> ReplyLine {
 pub fn Link.carry(edit self) {
   claim if succeeds { Link.read_until_done returned _ }
 
-  socket = @socket
+  socket = @socket.id()
   tasks.cancel_when(
     () => @read_until_done(),
     () => {

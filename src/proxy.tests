@@ -1,0 +1,67 @@
+// A proxy in front of a scene's relay, which breaks one client's connections.
+import net
+import random
+import tasks
+import server/scenarios { main_host }
+
+pub type Fault =
+  | healthy
+  // The first time that the relay sends `text`, the client gets `instead`, and is cut off.
+  | cut_at(text: Text, instead: Text)
+  // From the first time that the relay sends `text`, that connection passes nothing.
+  | silent_at(text: Text)
+  // Every connection is cut after a random count of bytes, in both directions together.
+  | cut_within(most: Size, seed: Int)
+
+pub fn with_proxy(port: net.Port, fault: Fault, scenario: fn()) {
+  tasks.cancel_when(scenario, () => main_host().run_function(() => serve(port, fault)))
+}
+
+fn serve(port: net.Port, take first_fault: Fault) {
+  :ok(listener) = Net.listen("127.0.0.1", port) else panic("the proxy can't listen")
+  var fault = first_fault, silent = List<net.Conn>()
+  var rng = random.new(if fault is :cut_within(_, seed) { seed } else { 0 })
+  while Net.accept(listener) is :ok(caller) {
+    :ok(relay) = Net.connect("127.0.0.1", 8090) else continue
+    budget = if fault is :cut_within(most, _) { rng.below(most + 1) } else { Int.max_value() }
+    if not forward(caller, relay, fault, budget) { continue }
+    if fault is :cut_at(_, instead) {
+      _ = Net.write(caller, instead)
+    } else {
+      silent.push(caller)
+      silent.push(relay)
+    }
+
+    fault = :healthy
+  }
+}
+
+// Passes on at most `budget` bytes. Returns true if it stopped at the fault's text.
+fn forward(caller: net.Conn, relay: net.Conn, fault: Fault, budget: Int) -> Bool {
+  var left = budget
+  while left > 0 {
+    (up, down) = tasks.race(() => read_some(caller), () => read_some(relay))
+    if up.is_empty() and down.is_empty() { break }
+    pass_on(relay, up, edit left)
+    if fault is :cut_at(text, _) | :silent_at(text) and down.find_bytes(text) is some(at) {
+      pass_on(caller, down[..at], edit left)
+      return true
+    }
+
+    pass_on(caller, down, edit left)
+  }
+
+  false
+}
+
+fn read_some(from: net.Conn) -> List<u8> {
+  var bytes = List<u8>()
+  _ = Net.read(from, edit bytes, 65_536)
+  bytes
+}
+
+fn pass_on(to: net.Conn, bytes: [u8], edit left: Int) {
+  piece = bytes.first_items(left)
+  _ = Net.write(to, piece)
+  left -= piece.size
+}

@@ -2,9 +2,11 @@
 import cli
 import error
 import io
+import net
 import settings { Peer }
 import tasks
 import ./caller { Caller }
+import ./link { Link }
 import ./local
 import ./pipe { Pipe, Streams }
 import ./refusal { Refusal }
@@ -19,29 +21,42 @@ pub Command is cli.Cli
 type Patience = Duration where it >= 1s
 
 pub data Options {
+  to: Peer?,               // a TCP service to carry, in place of standard input and output
   give_up: Patience = 1h,  // how long one outage may last
 }
 
 pub Options is cli.Cli { give_up as "--give-up TIME" }
 
 pub fn run(command: Command) {
+  // It only succeeds once the relay has said `done`, and this end has finished both streams.
+  claim if succeeds { Link.read_until_done returned _ }
+
   match command {
     :open(relay, options) => carry(relay, none, options)
     :join(relay, invitation, options) => carry(relay, invitation, options)
   }
 }
 
-// The first of these tasks to fail cancels the others.
 fn carry(relay: Peer, invitation: Word?, options: Options) {
-  var end = Caller(relay, invitation, options.give_up)
-  with Pipe = Streams() {
-    _ = tasks.all(() => end.call(), local.read_input, local.write_output) catch e {
-      match e {
-        Refusal(refusal) => fail error.other("the relay said {refusal.name}")
-        Violation(violation) => fail error.other("the relay sent {violation.description}")
-        io.Error(reason) => fail reason
-        error.Error(reason) => fail reason
-      }
+  service = options.to.map(address => local.dial_service(address))
+  run_tasks(Caller(relay, invitation, options.give_up), service?.id()) catch e {
+    if service is some(socket) { net.reset(socket) }
+    match e {
+      Refusal(refusal) => fail error.other("the relay said {refusal.name}")
+      Violation(violation) => fail error.other("the relay sent {violation.description}")
+      io.Error(reason) => fail reason
+      error.Error(reason) => fail reason
     }
+  }
+}
+
+// The first of these to fail cancels the others.
+fn run_tasks(take end: Caller, service: net.ConnId?) {
+  with Pipe = Streams() {
+    _ = tasks.all(
+      () => end.call(),
+      () => local.read_input(service),
+      () => local.write_output(service),
+    )
   }
 }

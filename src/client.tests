@@ -1,5 +1,7 @@
 // These tests run real clients and a real relay on a simulated network and clock.
+import net
 import random
+import tasks
 import server/scenarios { HostProcess, becomes_true, run_command, start_command, wait }
 import ./proxy { Fault, with_proxy }
 import ./stage { expect_success, invitation_of, relay_address, with_relay }
@@ -180,5 +182,94 @@ test "any other error, or a reply that the protocol rules out, ends a client" {
     expect bob.wait_for_exit(1s) == 1 and bob.stdout() == ""
     expect bob.stderr().contains(reason) and not bob.stderr().contains("secret")
     expect ann.wait_for_exit(5s) is none
+  })
+}
+
+// Bob carries a service, whose connection the scenario gets.
+fn with_service(fault: Fault, scenario: fn(HostProcess, HostProcess, net.Conn)) {
+  with_relay(["--max-absence", "2s"], () => with_proxy(9002, fault, () => {
+    listener = stage.listen(9003)
+    (ann, bob) = start_pair(relay_address, "127.0.0.1:9002 --to 127.0.0.1:9003")
+    :ok(service) = Net.accept(listener) else panic("Bob didn't dial the service")
+    scenario(ann, bob, service)
+    expect tasks.limit_waits(1s, () => Net.accept(listener)) is :timed_out
+  }))
+}
+
+// Returns none unless the stream ends cleanly.
+fn read_to_end(service: net.Conn) -> List<u8>? {
+  var bytes = List<u8>()
+  loop {
+    match Net.read(service, edit bytes, 65_536) {
+      :ok(_) => {}
+      :closed => return bytes
+      else => return none
+    }
+  }
+}
+
+test "a service keeps one connection through a break, and can read to the end and then answer" {
+  with_service(:cut_at("data 50000 ", ""), (ann, bob, service) => {
+    request = noise(1, 100_000)
+    ann.type_bytes(request[..50_000])
+    wait(1s)
+    send_all(ann, request[50_000..])
+    expect read_to_end(service) == request
+    expect Net.write(service, "100000") is :sent
+    Net.close(service)
+    expect_success(ann, "100000")
+    expect_success(bob, "")
+    expect notices(bob) == one_outage
+  })
+}
+
+test "a service can close its own direction first, and stall for minutes" {
+  with_service(:healthy, (ann, bob, service) => {
+    send_all(ann, noise(1, 500_000))
+    wait(3m)
+    expect Net.write(service, "x") is :sent
+    Net.shutdown(service)
+    wait(1s)
+    expect ann.stdout() == "x" and ann.exit_code() is none
+    expect read_to_end(service) == noise(1, 500_000)
+    expect_success(ann, "x")
+    expect_success(bob, "")
+    expect bob.stderr() == ""
+  })
+}
+
+test "a stream that's cut short resets the service's connection" {
+  with_service(:healthy, (ann, bob, service) => {
+    ann.type_text("hel")
+    var bytes = List<u8>()
+    expect Net.read(service, edit bytes, 9) == :ok(3) and bytes == "hel"
+    ann.signal(:kill)
+    expect bob.wait_for_exit(5s) == 1 and bob.stderr().contains("expired")
+    expect Net.read(service, edit bytes, 9) is :malformed
+  })
+}
+
+test "a service's reset isn't passed on as the end of its stream" {
+  with_service(:healthy, (ann, bob, service) => {
+    ann.close_input()
+    expect Net.write(service, "hel") is :sent
+    wait(1s)
+    net.reset(service)
+    expect bob.wait_for_exit(1s) == 1 and bob.stderr().contains("service")
+    expect ann.wait_for_exit(5s) == 1 and ann.stdout() == "hel"
+  })
+}
+
+test "a client dials its service before the relay, and resets it if the relay isn't there" {
+  with_relay([], () => {
+    unserved = run_command("open {relay_address} --to 127.0.0.1:9003")
+    expect unserved.exit_code == 1 and not unserved.stderr.contains("invitation")
+
+    listener = stage.listen(9003)
+    scenarios.partition([scenarios.host("far")])
+    ann = start_command("open far:8090 --to 127.0.0.1:9003")
+    accepted = tasks.limit_waits(1s, () => Net.accept(listener))
+    expect accepted is :ok(service) and read_to_end(service) is none
+    expect ann.wait_for_exit(1s) == 1
   })
 }

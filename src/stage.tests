@@ -1,4 +1,5 @@
 // What the client's scenes are set up with.
+import net
 import server/scenarios { HostProcess, becomes_true }
 import ./main as program
 
@@ -6,6 +7,13 @@ pub const relay_address = "127.0.0.1:8090"
 
 pub fn with_relay(flags: [Str], scenario: fn()) {
   scenarios.run(program.main, settings: ["--listen", relay_address] + flags, scenario)
+}
+
+// Listens on the machine that the relay and the clients run on.
+pub fn listen(port: net.Port) -> net.Conn {
+  :ok(listener) = scenarios.main_host().run_function(() => Net.listen("127.0.0.1", port))
+    else panic("the port is taken")
+  listener
 }
 
 pub fn invitation_of(opener: HostProcess) -> Text {

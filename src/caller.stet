@@ -7,6 +7,7 @@ import settings { Peer }
 import tasks
 import ./link { Break, Link }
 import ./wire { Word }
+import ./pipe { Pipe }
 
 const first_wait = 50ms
 const max_wait = 2s
@@ -29,7 +30,12 @@ pub fn Caller.call(edit self) {
   var resumed = @resume_on(net.connect(@relay.host, @relay.port))
   loop {
     var connection = resumed.take() else @outlast_outage()
-    connection.carry() catch Break(_) { continue }
+    connection.carry() catch Break(_) {
+      // Dialing for a replay is only an outage if it fails.
+      if Pipe.needs_replay() { resumed = @dial() }
+      continue
+    }
+
     return
   }
 }

@@ -61,8 +61,10 @@ pub fn Download.is_written(self) -> Bool {
   @written > @backlog.end
 }
 
+pub fn Download.is_skipping(self) -> Bool { not @is_ended and @backlog.end < @cursor }
+
 // Whether the output has reached a part that was skipped.
-pub fn Download.needs_replay(self) -> Bool { not @is_ended and @written == @backlog.end < @cursor }
+pub fn Download.needs_replay(self) -> Bool { @is_skipping() and @written == @backlog.end }
 
 // Starts a new connection, and returns the position to resume from. A resume acknowledges that
 // position, so the relay will repeat what's still waiting here.

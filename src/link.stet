@@ -9,6 +9,9 @@ const max_silence = 15s
 const ping_interval = 5s
 const max_bye_time = 1s
 
+// Bytes that don't fit wait this long for a slow output, before they're skipped.
+const max_wait_for_room = 1s
+
 // This connection is of no more use, but another may be.
 pub type Break {}
 
@@ -40,7 +43,8 @@ fn Link.ask(edit self, request: Str) -> ReplyLine {
   @read_reply()
 }
 
-// Carries both streams on a link that has resumed, until they're done.
+// Carries both streams on a link that has resumed, until they're done. It breaks the link itself if
+// the download needs a replay.
 pub fn Link.carry(edit self) {
   claim if succeeds { Link.read_until_done returned _ }
 
@@ -49,7 +53,7 @@ pub fn Link.carry(edit self) {
     () => @read_until_done(),
     () => {
       write_messages(socket)
-      _ = tasks.sleep(forever)
+      _ = pipe.changes.wait_until(test: () => Pipe.needs_replay())
     },
   )
 
@@ -63,7 +67,7 @@ pub fn Link.carry(edit self) {
 // Pings go out even among other messages, since the relay doesn't answer an `ack` or a `want`.
 fn write_messages(socket: net.Conn) {
   var ping_at = Clock.monotonic() + ping_interval
-  while tasks.yield_now() {
+  while tasks.yield_now() and not Pipe.needs_replay() {
     until_ping = ping_at - Clock.monotonic()
     next: wire.Message? = if until_ping <= 0s { :ping } else { Pipe.next_message() }
     if next is some(message) {
@@ -95,6 +99,7 @@ fn Link.read_until_done(edit self) {
 fn Link.read_data(edit self, at: Size, size: Size) {
   var taken = 0
   loop {
+    _ = pipe.changes.wait_until(max_wait_for_room, () => Pipe.should_read_on())
     count = min(@unread.size, size - taken)
     Pipe.receive(:data(at + taken, @unread[..count]))
     @unread.remove_range(0, count)

@@ -16,7 +16,9 @@ pub shared port Pipe = Streams {
   resume_download,
   resume_upload,
   acknowledge,
+  should_read_on,
   receive,
+  needs_replay,
   next_message,
   is_complete,
 }
@@ -59,6 +61,13 @@ pub fn Streams.acknowledge(edit self, progress: Progress) fails Violation {
   @upload.acknowledge(progress)
   changes.wake_all()
 }
+
+// Whether it's better to read the relay now than to wait for the output to make room.
+pub fn Streams.should_read_on(self) -> Bool {
+  @download.has_room() or @download.is_skipping() or @upload.needs_ack()
+}
+
+pub fn Streams.needs_replay(self) -> Bool { @download.needs_replay() }
 
 pub fn Streams.receive(edit self, segment: Segment) fails Violation {
   @download.receive(segment)

@@ -37,6 +37,9 @@ pub spec fn Upload.history(self) -> [u8] { @backlog.history }
 
 pub fn Upload.has_room(self) -> Bool { @backlog.end - @backlog.start < read_ahead }
 
+// Whether bytes are held up until the relay sends an `ack`.
+pub fn Upload.needs_ack(self) -> Bool { @backlog.end > @limit or not @has_room() }
+
 // Returns false if no stream can be that long.
 pub fn Upload.append(edit self, bytes: [u8]) -> Bool {
   claim result == (not @is_ended and (old self).history().size + bytes.size <= max_position)

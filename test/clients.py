@@ -1,0 +1,111 @@
+#!/usr/bin/env python3
+"""Runs built clients at full size, on real pipes and sockets.
+
+The program's path is in PROGRAM, and a free port is in PORT. STALL is how many seconds a reader
+stalls for, which slow/stall.sh raises past every timeout.
+"""
+import contextlib
+import os
+import select
+import socket
+import subprocess
+import threading
+import time
+from subprocess import PIPE
+
+PROGRAM, PORT = os.environ["PROGRAM"], int(os.environ["PORT"])
+STALL = float(os.environ.get("STALL", 2))
+RELAY = f"127.0.0.1:{PORT}"
+BLOCK = os.urandom(1_000_000)
+running = []
+
+
+def start(*words):
+    process = subprocess.Popen([PROGRAM, *words], stdin=PIPE, stdout=PIPE, stderr=PIPE)
+    running.append(process)
+    return process
+
+
+@contextlib.contextmanager
+def relay(*flags):
+    try:
+        assert start("--listen", RELAY, *flags).stdout.readline().startswith(b"listening")
+        yield
+    finally:
+        while running:
+            process = running.pop()
+            process.kill()
+            process.wait()
+
+
+def start_pair(address, *bobs_flags):
+    ann = start("open", address)
+    for line in ann.stderr:
+        if line.startswith(b"invitation "):
+            return ann, start("join", address, line.split()[1], *bobs_flags)
+    raise AssertionError("Ann printed no invitation")
+
+
+def start_with_service():
+    with socket.create_server(("127.0.0.1", 0)) as listener:
+        ann, bob = start_pair(RELAY, "--to", "%s:%d" % listener.getsockname())
+        return ann, bob, listener.accept()[0]
+
+
+def in_background(work, *arguments):
+    threading.Thread(target=work, args=arguments, daemon=True).start()
+
+
+def send_all(process, blocks):
+    with process.stdin:
+        process.stdin.writelines(blocks)
+
+
+def expect_blocks(reader, count):
+    for _ in range(count):
+        assert reader.read(len(BLOCK)) == BLOCK
+
+
+def expect_success(*clients):
+    for client in clients:
+        assert client.wait(20) == 0, client.stderr.read()
+        assert client.stdout.read() == b""
+
+
+def peak_memory(process):
+    with open(f"/proc/{process.pid}/status") as status:
+        return next(int(line.split()[1]) * 1024 for line in status if line.startswith("VmHWM"))
+
+
+def stalled_reader(*relay_flags):
+    with relay(*relay_flags):
+        ann, bob = start_pair(RELAY)
+        in_background(send_all, ann, [BLOCK] * 1000)
+        for _ in range(2):
+            time.sleep(STALL / 2)
+            bob.stdin.raw.write(b"x")
+            assert select.select([ann.stdout], [], [], 1)[0] and ann.stdout.read(1) == b"x"
+        expect_blocks(bob.stdout, 1000)
+        peaks = [peak_memory(ann), peak_memory(bob)]
+        print("a stalled gigabyte took", peaks, "bytes of memory")
+        assert max(peaks) <= 100_000_000
+        bob.stdin.close()
+        expect_success(ann, bob)
+        assert ann.stderr.read() == bob.stderr.read() == b""
+
+
+def stalled_service():
+    with relay():
+        ann, bob, service = start_with_service()
+        in_background(send_all, ann, [BLOCK] * 50)
+        service.shutdown(socket.SHUT_WR)
+        time.sleep(STALL)
+        reader = service.makefile("rb")
+        expect_blocks(reader, 50)
+        expect_success(ann, bob)
+        assert reader.read() == b""
+
+
+stalled_reader()
+stalled_reader("--max-sessions", "1")  # This relay sends further ahead than a client holds.
+stalled_service()

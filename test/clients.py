@@ -6,11 +6,15 @@ stalls for, which slow/stall.sh raises past every timeout.
 """
 import contextlib
 import os
+import random
 import select
+import signal
 import socket
+import struct
 import subprocess
 import threading
 import time
+from concurrent.futures import ThreadPoolExecutor
 from subprocess import PIPE
 
 PROGRAM, PORT = os.environ["PROGRAM"], int(os.environ["PORT"])
@@ -106,6 +110,86 @@ def stalled_service():
         assert reader.read() == b""
 
 
+def cut_every_connection(listener):
+    while True:
+        in_background(forward, listener.accept()[0], random.randint(0, 500_000))
+
+
+def forward(caller, budget):
+    with caller, socket.create_connection(("127.0.0.1", PORT)) as far, contextlib.suppress(OSError):
+        while budget > 0:
+            source = random.choice(select.select([caller, far], [], [])[0])
+            piece = source.recv(min(budget, 65_536))
+            if not piece:
+                return
+            (far if source is caller else caller).sendall(piece)
+            budget -= len(piece)
+
+
+def many_cuts():
+    with relay():
+        listener = socket.create_server(("127.0.0.1", 0))
+        in_background(cut_every_connection, listener)
+        clients = start_pair("%s:%d" % listener.getsockname())
+        inputs = [os.urandom(20_000_000) for _ in clients]
+        for client, sent in zip(clients, inputs):
+            in_background(send_all, client, [sent])
+        outputs = ThreadPoolExecutor().map(lambda client: client.stdout.read(), clients)
+        assert list(outputs) == inputs[::-1]
+        expect_success(*clients)
+
+
+def cut_short(victim, how):
+    with relay("--max-absence", "2s"):
+        ann, bob, service = start_with_service()
+        ann.stdin.raw.write(b"hel")
+        assert service.recv(9) == b"hel"
+        {"ann": ann, "bob": bob}[victim].send_signal(how)
+        if victim == "ann":
+            assert bob.wait(5) == 1 and b"expired" in bob.stderr.read()
+        service.settimeout(5)
+        with contextlib.suppress(ConnectionResetError):
+            raise AssertionError(f"the service read {service.recv(9)}, and not a reset")
+
+
+# The system reports a reset once. If a write gets that report, a read then looks like a clean end.
+def service_resets_under_a_write():
+    with relay():
+        with socket.create_server(("127.0.0.1", 0)) as listener:
+            address = "%s:%d" % listener.getsockname()
+            ann = start("open", RELAY, "--to", address)
+            anns_service = listener.accept()[0]
+            bob = start("join", RELAY, ann.stderr.readline().split()[1], "--to", address)
+            bobs_service = listener.accept()[0]
+        anns_service.sendall(BLOCK * 15)
+        bobs_service.setsockopt(socket.SOL_SOCKET, socket.SO_LINGER, struct.pack("ii", 1, 0))
+        bobs_service.close()
+        assert bob.wait(5) == 1 and b"service" in bob.stderr.read()
+        assert not select.select([anns_service], [], [], 0.5)[0]
+
+
+def output_closes():
+    with relay():
+        ann, bob = start_pair(RELAY)
+        bob.stdout.close()
+        send_all(ann, [b"hello"])
+        assert bob.wait(5) == 1 and b"standard output" in bob.stderr.read()
+
+
+def input_fails():
+    with relay():
+        folder = os.open(".", os.O_RDONLY)
+        ann = subprocess.run([PROGRAM, "open", RELAY], stdin=folder, stderr=PIPE, timeout=5)
+        assert ann.returncode == 1 and b"standard input" in ann.stderr, ann
+
+
+many_cuts()
+cut_short("ann", signal.SIGKILL)
+cut_short("bob", signal.SIGKILL)
+cut_short("bob", signal.SIGTERM)
+service_resets_under_a_write()
+output_closes()
+input_fails()
 stalled_reader()
 stalled_reader("--max-sessions", "1")  # This relay sends further ahead than a client holds.
 stalled_service()

@@ -161,6 +161,25 @@ test "a client gives up when an outage has lasted --give-up, though its input is
   })
 }
 
+test "a client dials again at once, and then with waits that grow to at most 2 s" {
+  with_relay([], () => {
+    listener = stage.listen(9000)
+    ann = start_command("open 127.0.0.1:9000")
+    var times = List<MonotonicTime>()
+    for _ in 0..20 {
+      :ok(caller) = Net.accept(listener) else panic("Ann didn't dial")
+      expect caller.next() == "open\n"
+      times.push(Clock.monotonic())
+    }
+
+    // The simulated network adds a little to each wait.
+    waits = List.filled_by(19, i => times[i + 1] - times[i])
+    expect waits[0] < 20ms and waits[1] < waits[4] and waits[4] < waits[18]
+    expect waits.all(time => time < 2s + 20ms)
+    expect notices(ann) == ["reconnecting"]
+  })
+}
+
 // What a relay sends in place of a reply, and the reason that the client then gives.
 const fatal_replies: [(Str, Str, Str)] = [
   ("joined", "joined secret secret\n", "isn't part of the protocol"),

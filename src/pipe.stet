@@ -88,7 +88,10 @@ pub fn Streams.next_message(edit self) -> Message? {
 
 // Whether this end has done all that has to come before `done`.
 pub fn Streams.is_complete(self) -> Bool {
-  claim result == (@upload.is_sent() and @download.is_written())
+  claim result
+    == (@upload.cursor == @upload.history().size + 1
+      and @download.written == @download.history().size + 1)
+  claim if result { @upload.is_ended and @download.is_ended }
 
   @upload.is_sent() and @download.is_written()
 }

@@ -18,6 +18,34 @@ Connections that haven't resumed give way, whatever they send. When there's no r
 
 A fast enough flood of new connections can't be told from real callers, and can keep them out for as long as it lasts. A caller's `resume` has to arrive before newer connections fill the places that resumed ends have left. Those are at least a 16th of all the connections, or 48 with `STET_MEMORY=480M`. A flood that outruns the relay altogether gets newcomers turned away with `busy`, or reset.
 
+## The client
+The same program is a client, which does the reconnecting for you. The first address is the relay's.
+
+    tmp/main open HOST:PORT [--to HOST:PORT] [--give-up TIME]
+    tmp/main join HOST:PORT INVITATION [--to HOST:PORT] [--give-up TIME]
+
+`open` starts a session and prints `invitation INVITATION` on standard error, and `join` becomes its second end. Each sends its standard input, and writes the other's to standard output. The end of input ends only that direction, and a client exits when both have ended. So to send a file:
+
+    ann$ tmp/main open relay.example:9000 < photos.tar
+    bob$ tmp/main join relay.example:9000 INVITATION < /dev/null > photos.tar
+
+With `--to`, a TCP service takes the place of both input and output. The client dials it once, before the relay, and keeps that connection through every break. To carry ssh:
+
+    server$ tmp/main open relay.example:9000 --to 127.0.0.1:22
+    laptop$ ssh -o ProxyCommand='tmp/main join relay.example:9000 INVITATION' server
+
+An invitation is good for one ssh connection. Use it within sshd's `LoginGraceTime`, usually two minutes, since sshd has already been dialed.
+
+It's a break when the relay's connection closes, is reset, gets `busy` or `replaced`, or is silent for 15 s despite pings. The client dials again at once, and then with growing waits of at most 2 s. It prints a `reconnecting` line for each outage, and a `reconnected` line when that's over. It gives up when one outage lasts `--give-up`, which is at least 1s, and 1h by default.
+
+| Exit code | Meaning |
+|-|-|
+| 0 | Both streams were written out whole. Only this shows that what came on standard output is complete. |
+| 1 | The first dial failed, the client gave up, the relay sent another error or broke the protocol, or the input, the output or the service failed. The reason is on standard error. The stream isn't ended, and the service's connection is reset. |
+| 2 | The command line is wrong. |
+
+A client only acknowledges what it has written out, so a reader that stalls pauses the sender. It holds about 16 MiB of each direction at most. A relay with much memory or few sessions can send further ahead than that. The client then skips what doesn't fit, and fetches it on a new connection when its reader has caught up, which isn't an outage.
+
 ## A conversation
 You can type this into any TCP client that ends lines with a bare LF. `>` is sent, `<` is received, and the names in capitals stand for tokens. Ann passes the invitation to Bob in some other way.
 
@@ -105,11 +133,18 @@ These are proved of a connection:
 - Once it has resumed, no read relies on the listener's idle timeout, which bytes sent to a caller would put off.
 - A line that's accepted is read as the command and the position that it spells. `data`, `end`, `ack`, `resumed` and `done` are written as the protocol says.
 
+These are proved of a client:
+- Each piece of input is added to its stream once, and only the input's own end ends that stream. Each `data` that it makes has the stream's bytes at that position and is within the limit, `end` only follows the last byte of an ended stream, and `want` only covers bytes that it has read.
+- If each `data` and `end` that it's given is a true part of the other stream, what it holds is always the start of that stream, and has only ended if it's all of it. It's handed exactly the next part of that to write out.
+- A part only counts as written once its write has succeeded, and that's the position that it acknowledges or resumes from.
+- It only succeeds after reading `done`, with its own end marker sent, and all of the other stream counted as written.
+
 The proofs take the language's libraries on trust, and don't follow bytes from one socket to the other. These are only tested:
 - Reading the options, which lines are accepted, the size on a `data` line, how tokens are spelled, and sending errors and the answers to `open`, `join` and `resume`.
 - That a writer which is woken gets its batch, that an ended connection counts as a drop, and so that streams keep moving and a close does finish.
 - That a connection which ends or is replaced gives up its place, and that closing one frees it in time for a newcomer. So it's tested, and not proved, that a crowd can't keep a caller out.
 - That expiry is checked every second, the timeouts, and shutdown.
+- A client's reading and writing of lines and bytes, and so that two clients and a relay together deliver a stream. Also its reconnecting, pings, messages, exit codes and memory, and resetting a service.
 - That a full relay's sessions fit the memory that's checked at startup, whatever they carried before.
 
 Nothing checks that comparing tokens takes constant time. Whether the process has the memory that the options ask for is checked when it starts.
@@ -119,6 +154,12 @@ The process's whole memory has only been measured by hand. With the default 256 
 ## The code
 In src/, each of these builds on the one before: `backlog` keeps bytes by position, `stream` is one direction, `session` is two ends, and `relay` has all the sessions and the pool. `rules` says what each request does to a session, for the claims alone, so a change to the protocol goes there too. `lobby` decides which connection gives way, `wire` has the lines, and `talk` serves a connection. On real sockets, test/run.stet has a whole client, test/cut_off.stet ends connections in the middle of a write, and test/crowd.stet uses up the connections.
 
+In a client, `upload` and `download` are the two directions, and `pipe` shares them among its tasks. `local` is the input and output, `link` is one connection to the relay, `caller` reconnects, and `client` has the commands. src/client.tests runs clients and a relay through a faulty proxy, and test/clients.py runs the built ones at full size.
+
 The gate leaves out slow/silence.stet, which takes a minute. Run it after a change to how `talk` reads:
 
     stet build && PROGRAM=tmp/main PORT=9000 stet run slow/silence.stet
+
+It also leaves out slow/stall.sh, which takes four minutes. Run it after a change to `link` or `local`:
+
+    stet build && PROGRAM=tmp/main PORT=9000 slow/stall.sh

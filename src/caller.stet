@@ -27,6 +27,10 @@ pub fn Caller.new(relay: Peer, invitation: Word?, give_up: Duration) -> Caller {
 pub fn Caller.call(edit self) {
   claim if succeeds { Link.read_until_done returned _ }
 
+  // Nothing that happens to a connection adds to the stream, ends it, or counts as output.
+  claim Pipe.add_input never called and Pipe.end_input never called
+  claim Pipe.mark_written never called
+
   var resumed = @resume_on(net.connect(@relay.host, @relay.port))
   loop {
     var connection = resumed.take() else @outlast_outage()

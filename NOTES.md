@@ -1,7 +1,7 @@
 # Notes
 
 ## Open questions about the spec
-None.
+- **Should a lost `opened` cost a session?** The client can only open another, and the first counts against the relay's limits until it expires. If it took the last place, as with `--max-sessions 1`, the client gets `too_many_sessions` and exits with 1. Avoiding that would take a change to the protocol.
 
 ## Rules that must always hold
 1. I receive the other side's bytes exactly once and in order, however often either of us drops.
@@ -42,7 +42,6 @@ None.
 - The memory check at startup counts all of `--memory-mib`, but only the sessions that fit.
 - A stream can carry 2^55 bytes, where its limit stops rising.
 - A client's outage runs from when it notices the break until it gets `resumed`. A first connection that's accepted and then breaks starts one too.
-- After a lost `opened`, the client opens another session. The first counts against the relay's limits until it expires.
 - An invitation that isn't one word of visible ASCII is a bad command line. The relay judges any other.
 - A client never prints a line of the relay's that it can't read, since a token may be in it.
 - A client that fails doesn't wait to write out the bytes that it still holds.

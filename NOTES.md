@@ -1,14 +1,14 @@
 # Notes
 
 ## Open questions about the spec
-- **Should a lost `opened` cost a session?** The client can only open another, and the first counts against the relay's limits until it expires. If it took the last place, as with `--max-sessions 1`, the client gets `too_many_sessions` and exits with 1. Avoiding that would take a change to the protocol.
+- **Should a `quit` drop what the quitter has already sent?** The ticket frees the session at once, but rule 5 forbids dropping what the relay has acknowledged while its receiver is in time to fetch it. I kept the rule: `abandoned` and the freeing wait until the other end has acknowledged it all, or the session expires. So if I send a byte and quit before anyone joins, my invitation still works, and my session keeps its place for `--max-absence`. A connected receiver that has stalled keeps it for as long as it stalls.
 
 ## Rules that must always hold
 1. I receive the other side's bytes exactly once and in order, however often either of us drops.
 2. The end marker comes after the last byte, nothing follows it, and a close that a drop interrupted still finishes.
 3. A resume from an impossible position is refused, and my session is as it was.
 4. Once my newer connection takes over, my older one can add nothing.
-5. The relay never holds more of our bytes than its memory allows. It pauses me, and only drops what it has acknowledged if the receiver stays away for `--max-absence`.
+5. The relay never holds more of our bytes than its memory allows. It pauses me, and only drops what it has acknowledged if the receiver quits, or stays away for `--max-absence`.
 6. Other sessions can slow mine down, but can't stop it.
 7. Nobody gets into my session without its token.
 8. A request in another session never changes or ends mine.
@@ -17,12 +17,15 @@
 11. What my client writes out is always the start of what the other client read, with nothing lost, repeated or reordered, wherever connections break.
 12. My client exits with 0 only when both streams have been written out whole.
 13. A stream that was cut short is never passed on as ended.
+14. A broken or silent connection is never taken for a `quit`.
+15. A `quit` is never passed on as the end of a stream.
 
 ## Other rules that a user would notice
 - Anyone who can reach the relay may open a session, up to a quota for each address.
 - The link is plain TCP. Whoever can read the traffic can read a token and take that end over.
 - Sessions don't survive a restart of the relay.
 - An end may stay away for an hour, unless the operator chooses otherwise.
+- A lost `opened` leaves a session behind, which counts against the limits until it expires.
 - An invitation can be used again until the second end first resumes, in case `joined` was lost. That takes the same connection or a newer one, and each use cancels the token from the one before.
 - A connection is newer if the relay accepted it later. A resume or a `join` that arrives late on an older one is refused with `replaced`. But a wrong invitation, or one whose end has resumed, is always `unknown_token`.
 - The relay's `ack` means that the relay has the bytes. Only `done` says that the other end has them.
@@ -33,6 +36,8 @@
 - A limit never falls during a connection. A drop or a resume takes back borrowed room that wasn't used, and forgets the `want`.
 - Room that my own session frees, as when the other end drops, is announced at once. Room that other sessions free reaches a paused sender at the next message in its own session, which may be a `ping`.
 - An end that has never resumed counts as away from the moment of `open`.
+- Once an end has quit, its token gets `unknown_token`, even while its session waits for the other end. Bytes that are sent to it meanwhile are acknowledged and dropped.
+- An end that's away when a `quit` frees its session gets `unknown_token` on its return, and not `abandoned`.
 - No address has a cap on its connections, since the callers behind it may not be the same person.
 - A connection that the relay has already hung up on gives way before any other, even if its caller is still sending and may miss the `error` line.
 - One that gives way with `busy` may not get the answers to its last requests.
@@ -45,4 +50,6 @@
 - An invitation that isn't one word of visible ASCII is a bad command line. The relay judges any other.
 - A client never prints a line of the relay's that it can't read, since a token may be in it.
 - A client that fails doesn't wait to write out the bytes that it still holds.
+- A client that has seen `done` says `bye` and not `quit`, even after a signal.
+- A signal that was ignored when a client started, as under `nohup`, stays ignored.
 - A stream to a service counts as written out whole once the service's machine has taken every byte. If a service resets after closing its own direction, the client notices when it next has bytes or an end to pass on.

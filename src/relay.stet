@@ -286,7 +286,7 @@ pub fn Relay.leave(edit self, seat: Seat) {
   announce(seat.session)
 }
 
-// Forgets each session that has been abandoned.
+// Forgets each session that has expired.
 pub fn Relay.expire(edit self, now: MonotonicTime) {
   claim every id, session in old @sessions {
     @sessions.has(id) != session.seen_by(:opener).has_expired(now, @limits.max_absence)
@@ -304,13 +304,13 @@ pub fn Relay.expire(edit self, now: MonotonicTime) {
   max_absence = @limits.max_absence
   for id, session in @sessions {
     invariant every seen, each in @sessions {
-      _rest.has(seen) or not each.is_abandoned(now, max_absence) or announce(seen) called
+      _rest.has(seen) or not each.has_expired(now, max_absence) or announce(seen) called
     }
 
-    if session.is_abandoned(now, max_absence) { announce(id) }
+    if session.has_expired(now, max_absence) { announce(id) }
   }
 
-  @sessions.retain((_, session) => not session.is_abandoned(now, max_absence))
+  @sessions.retain((_, session) => not session.has_expired(now, max_absence))
   @lent = 0
   for _, session in @sessions { @lent += session.loan() }
 }

@@ -195,7 +195,7 @@ pub fn Session.leave(edit self, seat: Seat, now: MonotonicTime) {
 }
 
 // An end that stays away loses its session, but not while the other may still want what it sent.
-pub fn Session.is_abandoned(self, now: MonotonicTime, max_absence: Duration) -> Bool {
+pub fn Session.has_expired(self, now: MonotonicTime, max_absence: Duration) -> Bool {
   claim result == @seen_by(:opener).has_expired(now, max_absence)
 
   @ends.all(end => end.is_gone(now, max_absence))

@@ -66,6 +66,7 @@ test "callers that open at once get different tokens, until the relay is full" {
 test "a caller that doesn't speak the protocol is turned away" {
   with_relay([], () => {
     expect_error("unknown", "hello\n", "bad_request")
+    expect_error("early", "quit\n", "bad_request")
     expect_error("endless", "x".repeat(200), "bad_request")
   })
 }
@@ -371,6 +372,8 @@ const bad_messages: [(Str, Str)] = [
   ("ack -1\n", "bad_request"),
   ("ack 18446744073709551615\n", "bad_request"),
   ("open\n", "bad_request"),
+  ("quit now\n", "bad_request"),
+  ("quit \n", "bad_request"),
 ]
 
 test "a bad message ends the connection, but not the session" {
@@ -513,6 +516,122 @@ test "a session that nobody uses gives its place back" {
     _ = open("ann")
     wait(22s)
     expect send("next", "open\n").starts_with("opened ")
+  })
+}
+
+fn quit(connection: Str) {
+  reply = write_bytes(connection, "quit\n", 1s)
+  expect reply.bytes().is_empty() and reply.is_closed()
+}
+
+// Expects that the only session of a relay with `--max-sessions 1` is gone.
+fn expect_freed(tokens: Tokens) {
+  expect_error("late-ann", "resume {tokens.ann} 0\n", "unknown_token")
+  expect_error("late-bob", "resume {tokens.bob} 0\n", "unknown_token")
+  _ = open("next")
+}
+
+test "a quit frees the session, and the other end is told" {
+  with_relay(["--max-sessions", "1"], () => {
+    tokens = connect_pair()
+    (quitter, stayer) = each(("ann", "bob"), ("bob", "ann"))
+    _ = send(quitter, "data 0 3\nhel")
+    expect send(stayer, "ack 3\n") == "data 0 3\nhel"
+
+    // It doesn't matter what the quitter was sent, or that the other is in the middle of a message.
+    _ = send(stayer, each("", "data 0 1\n!end 1\n", "pi", "data 0 2\nx"))
+    _ = receive(quitter)
+    quit(quitter)
+    expect_error(stayer, "", "abandoned")
+    expect_freed(tokens)
+  })
+}
+
+test "a quit frees the session while the other end is away" {
+  with_relay(["--max-sessions", "1"], () => {
+    tokens = connect_pair()
+    close("bob")
+    quit("ann")
+    expect_freed(tokens)
+  })
+}
+
+// Ann has sent `hel` and quit, and Bob has yet to acknowledge it.
+fn with_unfinished_quit(scenario: fn(Tokens)) {
+  with_relay(["--max-sessions", "1", "--max-absence", "20s"], () => {
+    tokens = connect_pair()
+    _ = send("ann", "data 0 3\nhel")
+    quit("ann")
+    expect receive("bob") == "data 0 3\nhel"
+    scenario(tokens)
+    expect_freed(tokens)
+  })
+}
+
+test "what the relay took before a quit is still delivered, but the quitter can't return" {
+  with_unfinished_quit(tokens => {
+    expect_error("ann-2", "resume {tokens.ann} 0\n", "unknown_token")
+    wait(30s)
+    close("bob")
+    wait(18s)
+    expect send("bob", "resume {tokens.bob} 1\n") == "resumed 0 {64 << 20}\ndata 1 2\nel"
+    expect_error("bob", each("ack 3\n", "ack 3\nping\n"), "abandoned")
+  })
+}
+
+test "a resume can acknowledge the last of a quitter's bytes" {
+  with_unfinished_quit(tokens => {
+    expect send("bob-2", "resume {tokens.bob} 3\n") == "resumed 0 {64 << 20}\nerror abandoned\n"
+    expect_error("bob", "", "replaced")
+  })
+}
+
+test "a quitter's bytes are dropped if the other end quits too, or stays away" {
+  with_unfinished_quit(_ => {
+    if each(false, true) { return quit("bob") }
+    close("bob")
+    wait(22s)
+  })
+}
+
+test "a whole stream waits for the second end, though its sender has quit" {
+  with_relay([], () => {
+    (token, invitation) = open("ann")
+    _ = send("ann", "resume {token} 0\ndata 0 2\nhiend 2\nquit\n")
+    other = join("bob", invitation)
+    expect send("bob", "resume {other} 0\n") == "resumed 0 16384\ndata 0 2\nhiend 2\n"
+    expect send("bob", "ack 2\nend 0\n") == "ack 1 16384\n"
+    expect_error("bob", "ack 3\n", "abandoned")
+  })
+}
+
+test "a quit that a drop or silence cuts short counts for nothing" {
+  with_relay([], () => {
+    tokens = connect_pair()
+    expect send("ann", "quit") == ""
+    if each(false, true) { close("ann") }
+    for _ in 0..2 {
+      wait(40s)
+      expect send("bob", "ping\n") == "ack 0 16384\n"
+    }
+
+    expect send("ann-2", "resume {tokens.ann} 0\n") == "resumed 0 16384\n"
+  })
+}
+
+test "when a quit races with a takeover, only one of them counts" {
+  with_relay([], () => {
+    tokens = connect_pair()
+    _ = receive("ann-2")
+    (old_answer, new_answer) = simulate(
+      only: [],
+      () => tasks.all(() => send("ann", "quit\n"), () => send("ann-2", "resume {tokens.ann} 0\n")),
+    )
+    expect (old_answer, new_answer, receive("bob")) is (
+      "",
+      "error unknown_token\n",
+      "error abandoned\n",
+    ) | ("error replaced\n", "resumed 0 16384\n", "")
   })
 }
 

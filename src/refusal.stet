@@ -7,6 +7,7 @@ pub type Refusal =
   | unknown_token
   | replaced      // A newer connection has joined, or has taken this end over.
   | expired       // The other end stayed away for too long.
+  | abandoned     // The other end has quit.
   | bad_position  // The stream can't be where the caller says it is.
   | over_limit    // The bytes go further than the sender may send.
   | not_done      // A caller may only say `bye` once both streams have been delivered.

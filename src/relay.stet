@@ -32,6 +32,10 @@ pub type Relay {
   lent: Memory = 0,
   opened_count: Int = 0,
   connection_count: Int = 0,
+
+  // What to tell each connection that was seated when its session went. It's kept until that
+  // leaves.
+  farewells: Map<ConnectionNumber, Refusal> = Map(),
 }
   claim @sessions.size <= @limits.max_sessions
   // Both ends of every session can be connected, with room left for a takeover.
@@ -198,7 +202,11 @@ pub fn Relay.resume(
         and (result.0.session, result.0.side, result.0.connection)
           == (token.session, side, connection)
         and next.is_reported_by(result.1)
-        and @seen_by(token.session, side) == next.after_report()
+        and if next.is_over() {
+          not @sessions.has(token.session)
+        } else {
+          @seen_by(token.session, side) == next.after_report()
+        }
     }
   } else {
     fails :unknown_token
@@ -207,8 +215,9 @@ pub fn Relay.resume(
   edit session = @sessions.get(token.session) else fail :unknown_token
   seat = session.resume(token, position, connection)
   settle(edit session, edit @lent, @limits.pool())
-  announce(seat.session)
-  (seat, session.report_progress(seat.side))
+  progress = session.report_progress(seat.side)
+  @finish_request(seat.session)
+  (seat, progress)
 }
 
 pub fn Relay.is_seated(self, seat: Seat) -> Bool {
@@ -219,7 +228,7 @@ pub fn Relay.is_seated(self, seat: Seat) -> Bool {
 }
 
 pub fn Relay.why_unseated(self, seat: Seat) -> Refusal {
-  if @sessions.has(seat.session) { :replaced } else { :expired }
+  @farewells.get(seat.connection) else :replaced
 }
 
 pub fn Relay.handle(edit self, seat: Seat, message: Message) fails Refusal {
@@ -240,16 +249,23 @@ pub fn Relay.handle(edit self, seat: Seat, message: Message) fails Refusal {
         }
     }
   } else {
-    fails :expired
+    why = @why_unseated(seat)
+    fails why
   }
 
-  edit session = @sessions.get(seat.session) else fail :expired
+  edit session = @sessions.get(seat.session) else fail @why_unseated(seat)
   session.handle(seat, message)
   settle(edit session, edit @lent, @limits.pool())
-  announce(seat.session)
-  if session.is_over() {
+  @finish_request(seat.session)
+}
+
+// Wakes a session's connections, and frees it if it's over.
+fn Relay.finish_request(edit self, id: SessionId) {
+  announce(id)
+  if @sessions.get(id) is some(session) and session.is_over() {
+    if session.last_connection() is some(connection) { @farewells[connection] = :abandoned }
     @lent -= session.loan()
-    @sessions.swap_remove(seat.session)
+    @sessions.swap_remove(id)
   }
 }
 
@@ -277,9 +293,10 @@ pub fn Relay.leave(edit self, seat: Seat) {
       @seen_by(seat.session, seat.side) == left.after_borrowing((old self).left_for(session))
     }
   } else {
-    identical(self, old self)
+    identical(self, Relay { ..old self, farewells: @farewells })
   }
 
+  @farewells.swap_remove(seat.connection)
   edit session = @sessions.get(seat.session) else return
   session.leave(seat, Clock.monotonic())
   settle(edit session, edit @lent, @limits.pool())
@@ -307,7 +324,10 @@ pub fn Relay.expire(edit self, now: MonotonicTime) {
       _rest.has(seen) or not each.has_expired(now, max_absence) or announce(seen) called
     }
 
-    if session.has_expired(now, max_absence) { announce(id) }
+    if session.has_expired(now, max_absence) {
+      if session.last_connection() is some(connection) { @farewells[connection] = :expired }
+      announce(id)
+    }
   }
 
   @sessions.retain((_, session) => not session.has_expired(now, max_absence))

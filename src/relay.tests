@@ -77,6 +77,20 @@ test "a sender that leaves keeps only what it used, and expiry repays that" {
   expect relay.lent == 0 and relay.sessions.size == 0
 }
 
+test "a quit repays the pool, and nothing is kept once the other end has left" {
+  var relay = Relay(tight)
+  (ann, bob) = relay.seat_pair()
+  for seat in [ann, bob] { _ = relay.ask_for_room(seat) }
+  relay.handle(bob, :segment(:data(0, List.filled(20, u8(0)))))
+  relay.handle(ann, :quit)
+  relay.leave(ann)
+  expect relay.lent == 0 and relay.sessions.size == 0
+  expect relay.handle(bob, :ping) fails :abandoned
+
+  relay.leave(bob)
+  expect relay.farewells.size == 0
+}
+
 // Sends all that the relay will take from a sender that wants `wanted`, and returns its position.
 fn Relay.send_all(edit self, seat: Seat, from: Size, wanted: Size) -> Size {
   @handle(seat, :want(wanted))

@@ -45,8 +45,14 @@ pub spec fn View.is_done(self) -> Bool {
   @me.outgoing.is_delivered() and @peer.outgoing.is_delivered()
 }
 
-// Whether both ends have said `bye`.
-pub spec fn View.is_over(self) -> Bool { @me.presence is :said_bye and @peer.presence is :said_bye }
+// Both ends have said `bye`, or both have quit, or one has quit and the other has acknowledged all
+// that it sent.
+pub spec fn View.is_over(self) -> Bool {
+  (@me.presence is :said_bye and @peer.presence is :said_bye)
+    or (@me.presence is :quit and @peer.presence is :quit)
+    or (@me.presence is :quit and @me.outgoing.acked == @me.outgoing.size())
+    or (@peer.presence is :quit and @peer.outgoing.acked == @peer.outgoing.size())
+}
 
 // Why a message on this connection is refused, or none if it has to be accepted.
 pub spec fn View.message_refusal(self, connection: Int, message: Message) -> Refusal? {
@@ -60,7 +66,7 @@ pub spec fn View.message_refusal(self, connection: Int, message: Message) -> Ref
     }
     :segment(:end(at)) => if at != sent.bytes.size { :bad_position } else { none }
     :ack(position) => if position > @peer.outgoing.furthest { :bad_position } else { none }
-    :want(_) | :ping => none
+    :want(_) | :ping | :quit => none
     :bye => if @is_done() { none } else { :not_done }
   }
 }
@@ -84,6 +90,10 @@ pub spec fn View.after_message(self, message: Message) -> View {
     :want(position) => next.me.outgoing.wanted = position
     :ping => next.me.is_owed_ack = true
     :bye => next.me.presence = :said_bye
+    :quit => {
+      next.me.presence = :quit
+      next.me.token = none
+    }
   }
 
   next
@@ -162,13 +172,13 @@ pub spec fn opened(
   View { side: :opener, source, invitation, joined_on: none, me: Party { ..peer, token }, peer }
 }
 
-// Both ends have stayed away, or one has and the other has acknowledged all that it sent.
+// Both ends have stayed away, or one has and the other has quit or acknowledged all that it sent.
 pub spec fn View.has_expired(self, now: MonotonicTime, max_absence: Duration) -> Bool {
   am_gone = @me.presence is :away(mine) and now - mine >= max_absence
   is_peer_gone = @peer.presence is :away(theirs) and now - theirs >= max_absence
   (am_gone and is_peer_gone)
-    or (am_gone and @me.outgoing.acked == @me.outgoing.size())
-    or (is_peer_gone and @peer.outgoing.acked == @peer.outgoing.size())
+    or (am_gone and (@peer.presence is :quit or @me.outgoing.acked == @me.outgoing.size()))
+    or (is_peer_gone and (@me.presence is :quit or @peer.outgoing.acked == @peer.outgoing.size()))
 }
 
 // How many positions the stream has, counting its end marker.
@@ -267,6 +277,7 @@ pub spec fn View.is_still_owed(self, now: MonotonicTime, max_absence: Duration) 
   @peer.outgoing.acked < @peer.outgoing.size() and match @me.presence {
     :away(since) => now - since < max_absence
     :connected | :said_bye => true
+    :quit => false
   }
 }
 

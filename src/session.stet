@@ -26,7 +26,7 @@ pub type Seat {
   pub readonly connection: ConnectionNumber,
 }
 
-pub type Presence = connected | away(since: MonotonicTime) | said_bye
+pub type Presence = connected | away(since: MonotonicTime) | said_bye | quit
 
 type End {
   presence: Presence,
@@ -198,8 +198,11 @@ pub fn Session.leave(edit self, seat: Seat, now: MonotonicTime) {
 pub fn Session.has_expired(self, now: MonotonicTime, max_absence: Duration) -> Bool {
   claim result == @seen_by(:opener).has_expired(now, max_absence)
 
+  is_abandoned = @ends.any(end => end.presence is :quit)
   @ends.all(end => end.is_gone(now, max_absence))
-    or @ends.any(end => end.is_gone(now, max_absence) and end.outgoing.is_acknowledged())
+    or @ends.any(
+      end => end.is_gone(now, max_absence) and (is_abandoned or end.outgoing.is_acknowledged())
+    )
 }
 
 fn End.is_gone(self, now: MonotonicTime, max_absence: Duration) -> Bool {
@@ -273,12 +276,20 @@ pub fn Session.is_done(self) -> Bool {
   @end(:opener).outgoing.is_delivered() and @end(:joiner).outgoing.is_delivered()
 }
 
-// Whether both ends know that it's done. Until then, one may come back to ask.
+// Whether it can be freed. Until both ends know that it's done, one may come back to ask. And an
+// end that quits doesn't take back what the relay has accepted from it.
 pub fn Session.is_over(self) -> Bool {
   claim result == @seen_by(:opener).is_over()
-  claim if result { @is_done() }
+  claim if result { @is_done() or @ends.any(end => end.presence is :quit) }
 
-  @end(:opener).presence is :said_bye and @end(:joiner).presence is :said_bye
+  @ends.all(end => end.presence is :said_bye)
+    or @ends.all(end => end.presence is :quit)
+    or @ends.any(end => end.presence is :quit and end.outgoing.is_acknowledged())
+}
+
+// The connection that's left in a session that's over or has expired, if there is one.
+pub fn Session.last_connection(self) -> ConnectionNumber? {
+  @ends.first_where(end => end.presence is :connected)?.holder
 }
 
 pub fn Session.handle(edit self, seat: Seat, message: Message) fails Refusal {
@@ -314,6 +325,10 @@ pub fn Session.handle(edit self, seat: Seat, message: Message) fails Refusal {
     :ping => @end(seat.side).is_owed_ack = true
     :bye if @is_done() => @end(seat.side).presence = :said_bye
     :bye => fail :not_done
+    :quit => {
+      @end(seat.side).presence = :quit
+      @end(seat.side).token = none
+    }
   }
 }
 

@@ -209,7 +209,7 @@ fn read_messages(edit connection: listener.Connection, seat: Seat) {
     })
 
     Sessions.handle(seat, message)
-    if message is :bye { return }
+    if message is :bye | :quit { return }
   }
 }
 

@@ -9,7 +9,7 @@ pub const max_line_size = 128
 pub type Greeting = open | join(invitation: Token) | resume(token: Token, position: Size)
 
 // What it may say after that.
-pub type Message = segment(Segment) | ack(position: Size) | want(position: Size) | ping | bye
+pub type Message = segment(Segment) | ack(position: Size) | want(position: Size) | ping | bye | quit
 
 // How much of a caller's own stream the relay has, and how far the caller may send.
 pub data Progress { received: Size, limit: Size }
@@ -69,6 +69,7 @@ pub fn parse_message<E>(line: [u8], read_bytes: fn(Size) -> List<u8> fails E) ->
     ["want", position] => :want(parse_number(position))
     ["ping"] => :ping
     ["bye"] => :bye
+    ["quit"] if line.ends_with("quit") => :quit  // Not even a space may follow it.
     else => fail Refusal.bad_request
   }
 }
@@ -142,6 +143,7 @@ pub fn encode_message(message: Message) -> List<u8> {
     :want(position) => line("want {position}")
     :ping => line("ping")
     :bye => line("bye")
+    :quit => line("quit")
   }
 }
 
@@ -170,5 +172,6 @@ spec fn is_message(words: [List<u8>], message: Message) -> Bool {
     :want(position) => words is ["want", number] and position == value_of_digits(number, 10)
     :ping => words is ["ping"]
     :bye => words is ["bye"]
+    :quit => words is ["quit"]
   }
 }

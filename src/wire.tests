@@ -11,7 +11,7 @@ test "every message is read as it was written" (position: Size, bytes: List<u8>)
   expect parsed("end {position}") == :segment(:end(position))
   expect parsed("ack {position}") == :ack(position)
   expect parsed("want {position}") == :want(position)
-  expect parsed("ping") == :ping and parsed("bye") == :bye
+  expect parsed("ping") == :ping and parsed("bye") == :bye and parsed("quit") == :quit
 }
 
 test "the tokens that the relay writes can be used as they are" (id: Size, position: Size) {

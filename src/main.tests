@@ -605,6 +605,20 @@ test "a whole stream waits for the second end, though its sender has quit" {
   })
 }
 
+test "bytes for an end that has quit hold no room, and are never called done" {
+  // This leaves each stream a reserve of 4 bytes.
+  with_relay(["--memory-mib", "1", "--max-sessions", "65536"], () => {
+    _ = connect_pair()
+    expect send("bob", "data 0 4\nabcd") == "ack 4 4\n"
+    _ = send("ann", "end 0\n")
+    quit("ann")
+    expect receive("bob") == "end 0\nack 4 8\n"
+    expect send("bob", "data 4 4\nefgh") == "ack 8 12\n"
+    expect send("bob", "end 8\n") == "ack 9 12\n"
+    expect_error("bob", "ack 1\n", "abandoned")
+  })
+}
+
 test "a quit that a drop or silence cuts short counts for nothing" {
   with_relay([], () => {
     tokens = connect_pair()

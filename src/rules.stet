@@ -93,10 +93,23 @@ pub spec fn View.after_message(self, message: Message) -> View {
     :quit => {
       next.me.presence = :quit
       next.me.token = none
+      next.peer.outgoing = @peer.outgoing.after_discard()
     }
   }
 
+  if @peer.presence is :quit { next.me.outgoing = next.me.outgoing.after_discard() }
   next
+}
+
+// Bytes for an end that has quit count as acknowledged, but an end marker doesn't.
+pub spec fn Flow.after_discard(self) -> Flow {
+  size = @bytes.size
+  Flow {
+    ..self,
+    acked: max(@acked, size),
+    cursor: max(@cursor, size),
+    furthest: max(@furthest, size),
+  }
 }
 
 // Why a resume with this end's token is refused, or none if it has to be accepted.

@@ -328,8 +328,12 @@ pub fn Session.handle(edit self, seat: Seat, message: Message) fails Refusal {
     :quit => {
       @end(seat.side).presence = :quit
       @end(seat.side).token = none
+      @incoming(seat.side).discard()
     }
   }
+
+  // If the end that's left were paused, a service behind it might never read the quitter's bytes.
+  if @end(seat.side.other()).presence is :quit { @end(seat.side).outgoing.discard() }
 }
 
 fn End.write(edit self, segment: Segment) fails Refusal {

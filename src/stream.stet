@@ -44,7 +44,7 @@ pub type Stream {
   claim every method {
     if old @is_ended { @is_ended and @history() == (old self).history() }
   }
-  claim every method except [next_segment, acknowledge, resume_from] {
+  claim every method except [next_segment, acknowledge, resume_from, discard] {
     @acked == old @acked and @cursor == old @cursor and @furthest == old @furthest
   }
 
@@ -161,6 +161,18 @@ pub fn Stream.resume_from(edit self, position: Size) fails Refusal {
   if position < @acked { fail :bad_position }
   @acknowledge(position)
   @cursor = position
+}
+
+// Frees the bytes for a receiver that has quit. The end marker stays, so that the stream can't pass
+// for one that was delivered.
+pub fn Stream.discard(edit self) {
+  claim @flow() == (old self).flow().after_discard()
+  claim @held() == 0 and @is_delivered() == (old self).is_delivered()
+
+  @backlog.drop_before(@backlog.end)
+  @acked = max(@acked, @backlog.end)
+  @cursor = max(@cursor, @backlog.end)
+  @furthest = max(@furthest, @backlog.end)
 }
 
 pub fn Stream.want(edit self, position: Size) { @wanted = position }

@@ -75,7 +75,7 @@ test "a bad command line exits with 2" {
   })
 }
 
-test "a client whose output fails exits with 1, and so does the other end in time" {
+test "a client whose output fails quits and exits with 1, and so the other end exits too" {
   with_relay(["--max-absence", "2s"], () => {
     (ann, bob) = start_pair(relay_address, relay_address)
     bob.close_output()
@@ -83,7 +83,7 @@ test "a client whose output fails exits with 1, and so does the other end in tim
     send_all(ann, "hello")
     expect bob.wait_for_exit(1s) == 1
     expect notices(bob) == ["error:"] and bob.stderr().contains("standard output")
-    expect ann.wait_for_exit(5s) == 1 and ann.stderr().contains("expired")
+    expect ann.wait_for_exit(5s) == 1 and ann.stderr().contains("abandoned")
   })
 }
 
@@ -276,6 +276,7 @@ test "a service's reset isn't passed on as the end of its stream" {
     net.reset(service)
     expect bob.wait_for_exit(1s) == 1 and bob.stderr().contains("service")
     expect ann.wait_for_exit(5s) == 1 and ann.stdout() == "hel"
+    expect ann.stderr().contains("abandoned")
   })
 }
 

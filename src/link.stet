@@ -7,7 +7,9 @@ import ./wire { ReplyLine, Violation, Word, max_line_size }
 
 const max_silence = 15s
 const ping_interval = 5s
+const max_write_stall = 30s
 const max_bye_time = 1s
+pub const max_quit_time = 2s
 
 // Bytes that don't fit wait this long for a slow output, before they're skipped.
 const max_wait_for_room = 1s
@@ -44,39 +46,59 @@ fn Link.ask(edit self, request: Str) -> ReplyLine {
 }
 
 // Carries both streams on a link that has resumed, until they're done. It breaks the link itself if
-// the download needs a replay.
+// the download needs a replay. If the task is canceled, the client is stopping, so it says `quit`.
 pub fn Link.carry(edit self) {
   claim if succeeds { Link.read_until_done returned _ }
 
   socket = @socket.id()
-  tasks.cancel_when(
+  var unsent = List<u8>()
+  tasks.cancel_when_with(
+    edit unsent,
     () => @read_until_done(),
-    () => {
-      write_messages(socket)
+    rest => {
+      rest = write_messages(socket)
       _ = pipe.changes.wait_until(test: () => Pipe.needs_replay())
     },
-  )
+  ) catch Break(_) {
+    if tasks.is_canceled() { @sign_off(unsent, :quit, max_quit_time) }
+    fail Break {}
+  }
 
-  // Closing before the relay does could reset the connection, and lose the `bye`.
-  tasks.limit_waits(max_bye_time, () => {
-    _ = Net.write(socket, wire.encode_message(:bye))
-    while Net.read(socket, edit @unread, max_data_size) is :ok(_) { @unread.clear() }
+  @sign_off(unsent, :bye, max_bye_time)
+}
+
+// Sends a last message, even if the task is canceled. The rest of an interrupted one has to go
+// first.
+fn Link.sign_off(edit self, unsent: [u8], message: wire.Message, max_time: Duration) {
+  tasks.uncanceled(max_time, () => {
+    _ = Net.write(@socket, unsent + wire.encode_message(message))
+
+    // Closing before the relay does could reset the connection, and lose the message.
+    while Net.read(@socket, edit @unread, max_data_size) is :ok(_) { @unread.clear() }
   })
 }
 
 // Pings go out even among other messages, since the relay doesn't answer an `ack` or a `want`.
-fn write_messages(socket: net.Conn) {
+// Returns the rest of the last message, if only part of that was written.
+fn write_messages(socket: net.Conn) -> List<u8> {
   var ping_at = Clock.monotonic() + ping_interval
   while tasks.yield_now() and not Pipe.needs_replay() {
     until_ping = ping_at - Clock.monotonic()
     next: wire.Message? = if until_ping <= 0s { :ping } else { Pipe.next_message() }
     if next is some(message) {
-      if Net.write(socket, wire.encode_message(message)) is not :sent { return }
+      bytes = wire.encode_message(message)
+      (outcome, count) = net.write_counted(socket, bytes, max_write_stall)
+      if outcome is not :sent {
+        return if count > 0 { bytes[count..] } else { [] }
+      }
+
       if message is :ping { ping_at = Clock.monotonic() + ping_interval }
     } else {
       _ = pipe.changes.wait(until_ping)
     }
   }
+
+  []
 }
 
 fn Link.read_until_done(edit self) {

@@ -5,6 +5,7 @@ The program's path is in PROGRAM, and a free port is in PORT. STALL is how many 
 stalls for, which slow/stall.sh raises past every timeout.
 """
 import contextlib
+import itertools
 import os
 import random
 import select
@@ -24,8 +25,8 @@ BLOCK = os.urandom(1_000_000)
 running = []
 
 
-def start(*words):
-    process = subprocess.Popen([PROGRAM, *words], stdin=PIPE, stdout=PIPE, stderr=PIPE)
+def start(*words, stdin=PIPE):
+    process = subprocess.Popen([PROGRAM, *words], stdin=stdin, stdout=PIPE, stderr=PIPE)
     running.append(process)
     return process
 
@@ -65,6 +66,11 @@ def send_all(process, blocks):
         process.stdin.writelines(blocks)
 
 
+def send_endlessly(process):
+    with contextlib.suppress(BrokenPipeError):
+        send_all(process, itertools.repeat(BLOCK))
+
+
 def expect_blocks(reader, count):
     for _ in range(count):
         assert reader.read(len(BLOCK)) == BLOCK
@@ -74,6 +80,18 @@ def expect_success(*clients):
     for client in clients:
         assert client.wait(20) == 0, client.stderr.read()
         assert client.stdout.read() == b""
+
+
+def expect_abandoned(client):
+    assert client.wait(5) == 1
+    said = client.stderr.read()
+    assert b"abandoned" in said, said
+
+
+def expect_reset(service):
+    service.settimeout(5)
+    with contextlib.suppress(ConnectionResetError):
+        raise AssertionError(f"the service read {service.recv(9)}, and not a reset")
 
 
 def peak_memory(process):
@@ -147,9 +165,7 @@ def cut_short(victim, how):
         {"ann": ann, "bob": bob}[victim].send_signal(how)
         if victim == "ann":
             assert bob.wait(5) == 1 and b"expired" in bob.stderr.read()
-        service.settimeout(5)
-        with contextlib.suppress(ConnectionResetError):
-            raise AssertionError(f"the service read {service.recv(9)}, and not a reset")
+        expect_reset(service)
 
 
 # The system reports a reset once. If a write gets that report, a read then looks like a clean end.
@@ -165,7 +181,8 @@ def service_resets_under_a_write():
         bobs_service.setsockopt(socket.SOL_SOCKET, socket.SO_LINGER, struct.pack("ii", 1, 0))
         bobs_service.close()
         assert bob.wait(5) == 1 and b"service" in bob.stderr.read()
-        assert not select.select([anns_service], [], [], 0.5)[0]
+        expect_abandoned(ann)
+        expect_reset(anns_service)
 
 
 def output_closes():
@@ -174,6 +191,30 @@ def output_closes():
         bob.stdout.close()
         send_all(ann, [b"hello"])
         assert bob.wait(5) == 1 and b"standard output" in bob.stderr.read()
+
+
+def output_closes_under_an_endless_input():
+    with relay("--max-sessions", "1"):
+        ann, bob = start_pair(RELAY)
+        in_background(send_endlessly, ann)
+        assert bob.stdout.read(1000) == BLOCK[:1000]
+        bob.stdout.close()
+        assert bob.wait(5) == 1
+        expect_abandoned(ann)
+        assert start("open", RELAY).stderr.readline().startswith(b"invitation ")
+
+
+def input_fails_in_a_session():
+    with relay():
+        near, far = socket.socketpair()
+        ann = start("open", RELAY, stdin=far)
+        bob = start("join", RELAY, ann.stderr.readline().split()[1])
+        near.sendall(b"hel")
+        assert bob.stdout.read(3) == b"hel"
+        far.sendall(b"x")  # Closing a socket with unread input resets it.
+        near.close()
+        assert ann.wait(5) == 1 and b"standard input" in ann.stderr.read()
+        expect_abandoned(bob)
 
 
 def input_fails():
@@ -189,6 +230,8 @@ cut_short("bob", signal.SIGKILL)
 cut_short("bob", signal.SIGTERM)
 service_resets_under_a_write()
 output_closes()
+output_closes_under_an_endless_input()
+input_fails_in_a_session()
 input_fails()
 stalled_reader()
 stalled_reader("--max-sessions", "1")  # This relay sends further ahead than a client holds.

@@ -4,6 +4,7 @@ import error
 import io
 import net
 import settings { Peer }
+import sockets
 import tasks
 import ./caller { Caller }
 import ./link { Link }
@@ -31,6 +32,20 @@ pub fn run(command: Command) {
   // It only succeeds once the relay has said `done`, and this end has finished both streams.
   claim if succeeds { Link.read_until_done returned _ }
 
+  (_, received) = sockets.until_signal([:int, :term, :hup], link.max_quit_time, () => {
+    // A signal makes every wait fail, which isn't worth reporting.
+    dispatch(command) catch e {
+      if not tasks.is_canceled() { fail e }
+    }
+  })
+
+  if received is some(signal) {
+    Signals.exit_with_signal(signal)
+    tasks.quit(signal.exit_code())
+  }
+}
+
+fn dispatch(command: Command) {
   match command {
     :open(relay, options) => carry(relay, none, options)
     :join(relay, invitation, options) => carry(relay, invitation, options)

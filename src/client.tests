@@ -2,6 +2,7 @@
 import net
 import random
 import tasks
+import unix
 import server/scenarios { HostProcess, becomes_true, run_command, start_command, wait }
 import ./proxy { Fault, with_proxy }
 import ./stage { expect_success, invitation_of, relay_address, with_relay }
@@ -265,6 +266,74 @@ test "a stream that's cut short resets the service's connection" {
     ann.signal(:kill)
     expect bob.wait_for_exit(5s) == 1 and bob.stderr().contains("expired")
     expect Net.read(service, edit bytes, 9) is :malformed
+  })
+}
+
+// A scene gives a process that a signal ended the exit code that a shell would.
+const stop_signals: [unix.SignalKind] = [:int, :term, :hup]
+
+test "a signal makes a client quit, and the service's connection is reset" {
+  with_service(:healthy, (ann, bob, service) => {
+    ann.type_text("hel")
+    var bytes = List<u8>()
+    expect Net.read(service, edit bytes, 9) == :ok(3) and bytes == "hel"
+    wait(1s)
+
+    (quitter, stayer) = each((ann, bob), (bob, ann))
+    signal = each(stop_signals)
+    quitter.signal(signal)
+    expect quitter.wait_for_exit(1s) == Int(signal.exit_code()) and notices(quitter).is_empty()
+    expect stayer.wait_for_exit(1s) == 1 and stayer.stderr().contains("abandoned")
+    expect Net.read(service, edit bytes, 9) is :malformed
+  })
+}
+
+test "a client that quits before anyone joins gives its place back" {
+  with_relay(["--max-sessions", "1"], () => {
+    ann = start_command("open {relay_address}")
+    invitation = invitation_of(ann)
+    wait(1s)
+    ann.signal(:int)
+    expect ann.wait_for_exit(1s) == 130
+    expect invitation_of(start_command("open {relay_address}")) != invitation
+
+    bob = run_command("join {relay_address} {invitation}")
+    expect bob.exit_code == 1 and bob.stderr.contains("unknown_token")
+  })
+}
+
+test "both ends can quit at once" {
+  with_relay(["--max-sessions", "1"], () => {
+    (ann, bob) = start_pair(relay_address, relay_address)
+    wait(1s)
+    for end in [ann, bob] { end.type_bytes(noise(1, 200_000)) }
+    wait(each(0..4) * 1ms)
+    for end in [ann, bob] { end.signal(:term) }
+    for end in [ann, bob] { expect end.wait_for_exit(1s) == 143 }
+    _ = invitation_of(start_command("open {relay_address}"))
+  })
+}
+
+test "a quit on a silent connection is given up, and the session waits" {
+  with_faults(:silent_at("ack"), :healthy, (ann, bob) => {
+    wait(6s)  // The answer to the first ping starts the silence.
+    ann.signal(:term)
+    expect ann.wait_for_exit(2100ms) == 143 and notices(ann).is_empty()
+    expect bob.wait_for_exit(2m) is none
+  })
+}
+
+test "a client that hasn't resumed ends at a signal, with no quit and no new connection" {
+  with_relay([], () => {
+    listener = stage.listen(9000)
+    ann = start_command("open 127.0.0.1:9000")
+    :ok(caller) = Net.accept(listener) else panic("Ann didn't dial")
+    expect caller.next() == "open\n"
+    expect Net.write(caller, "opened token invitation\n") is :sent
+    expect caller.next() == "resume token 0\n"
+    ann.signal(:term)
+    expect ann.wait_for_exit(100ms) == 143 and read_to_end(caller) is some([])
+    expect tasks.limit_waits(1s, () => Net.accept(listener)) is :timed_out
   })
 }
 

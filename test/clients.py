@@ -24,6 +24,10 @@ RELAY = f"127.0.0.1:{PORT}"
 BLOCK = os.urandom(1_000_000)
 running = []
 
+# A client would inherit these if they were ignored, as they can be in a background job.
+for inherited in signal.SIGINT, signal.SIGHUP:
+    signal.signal(inherited, signal.default_int_handler)
+
 
 def start(*words, stdin=PIPE):
     process = subprocess.Popen([PROGRAM, *words], stdin=stdin, stdout=PIPE, stderr=PIPE)
@@ -168,6 +172,48 @@ def cut_short(victim, how):
         expect_reset(service)
 
 
+def quits_at(how):
+    with relay("--max-sessions", "1"):
+        ann, bob, service = start_with_service()
+        ann.stdin.raw.write(b"hel")
+        assert service.recv(9) == b"hel"
+        ann.send_signal(how)
+        ann.stdin.close()  # Ctrl-C also ends whatever feeds the client in a pipeline.
+        assert ann.wait(3) == -how and ann.stderr.read() == b""
+        expect_reset(service)
+        expect_abandoned(bob)
+
+
+# This plays a relay that has stopped reading, so that the signal comes in the middle of a write.
+def quits_under_a_write():
+    with relay(), socket.create_server(("127.0.0.1", 0)) as listener:
+        ann = start("open", "%s:%d" % listener.getsockname())
+        in_background(send_endlessly, ann)
+        link = listener.accept()[0]
+        link.sendall(b"opened token invitation\nresumed 0 1000000000\n")
+        time.sleep(0.5)
+        ann.send_signal(signal.SIGINT)
+        stream = bytearray()
+        with link, link.makefile("rb") as reader:
+            while (words := reader.readline().split()) != [b"quit"]:
+                assert words[0] in (b"open", b"resume", b"ping", b"data")
+                if words[0] == b"data":
+                    stream += reader.read(int(words[2]))
+        assert stream and (BLOCK * (len(stream) // len(BLOCK) + 1)).startswith(stream)
+        assert ann.wait(3) == -signal.SIGINT
+
+
+def quits_with_a_stalled_reader():
+    with relay():
+        ann, bob = start_pair(RELAY)
+        in_background(send_endlessly, ann)
+        assert bob.stdout.read(1000) == BLOCK[:1000]
+        time.sleep(0.5)
+        bob.send_signal(signal.SIGTERM)
+        assert bob.wait(3) == -signal.SIGTERM
+        expect_abandoned(ann)
+
+
 # The system reports a reset once. If a write gets that report, a read then looks like a clean end.
 def service_resets_under_a_write():
     with relay():
@@ -228,6 +274,10 @@ many_cuts()
 cut_short("ann", signal.SIGKILL)
 cut_short("bob", signal.SIGKILL)
 cut_short("bob", signal.SIGTERM)
+for how in [signal.SIGINT, signal.SIGTERM, signal.SIGHUP] * 10:
+    quits_at(how)
+quits_under_a_write()
+quits_with_a_stalled_reader()
 service_resets_under_a_write()
 output_closes()
 output_closes_under_an_endless_input()

@@ -32,17 +32,18 @@ pub fn run(command: Command) {
   // It only succeeds once the relay has said `done`, and this end has finished both streams.
   claim if succeeds { Link.read_until_done returned _ }
 
-  (_, received) = sockets.until_signal([:int, :term, :hup], link.max_quit_time, () => {
-    // A signal makes every wait fail, which isn't worth reporting.
-    dispatch(command) catch e {
-      if not tasks.is_canceled() { fail e }
-    }
+  (failure, received) = sockets.until_signal([:int, :term, :hup], link.max_quit_time, () => {
+    dispatch(command) catch e { return some(e) }
+    none
   })
 
+  // A signal makes every wait fail, which isn't worth reporting.
   if received is some(signal) {
     Signals.exit_with_signal(signal)
     tasks.quit(signal.exit_code())
   }
+
+  if failure is some(reason) { fail reason }
 }
 
 fn dispatch(command: Command) {

@@ -54,12 +54,15 @@ pub type Relay {
   }
 
   // These hold whatever the rules say, and for any method that's added later. No stream loses a
-  // byte, and a session that hasn't expired only goes once both ends have all of their bytes.
+  // byte, and a session only goes in a method whose own claims say that nobody is harmed.
   claim every method except [expire] {
     every id, session in old @sessions {
-      was = session.seen_by(:opener)
-      if @seen_by(id, :opener) is some(now) { now.keeps(was) } else { was.is_done() }
+      if @seen_by(id, :opener) is some(now) { now.keeps(session.seen_by(:opener)) }
     }
+  }
+
+  claim every method except [expire, handle, resume, finish_request] {
+    every id, _ in old @sessions { @sessions.has(id) }
   }
 
   // A session's connections are woken whenever it changes in a way that they may need to hear of.
@@ -78,6 +81,15 @@ spec fn Relay.differs_only_in(self, id: SessionId, was: Relay) -> Bool {
 
 spec fn Relay.seen_by(self, id: SessionId, side: Side) -> View? {
   if @sessions.get(id) is some(session) { session.seen_by(side) } else { none }
+}
+
+// Whether any end that was connected when this session went is to be given this reason.
+spec fn Relay.will_tell(self, gone: View, reason: Refusal) -> Bool {
+  every end in [gone.me, gone.peer] {
+    if end.presence is :connected and end.holder is some(holder) {
+      @farewells.get(holder) == reason
+    }
+  }
 }
 
 // The part of the pool that no other session has borrowed.
@@ -212,6 +224,13 @@ pub fn Relay.resume(
     fails :unknown_token
   }
 
+  claim if (old @sessions).get(token.session) is some(session)
+      and not @sessions.has(token.session) {
+    session.owner_of(token) is some(side)
+      and session.seen_by(side).after_resume(position, connection).can_go_harmlessly()
+      and @farewells.get(connection) is some(:abandoned)
+  }
+
   edit session = @sessions.get(token.session) else fail :unknown_token
   seat = session.resume(token, position, connection)
   settle(edit session, edit @lent, @limits.pool())
@@ -249,8 +268,14 @@ pub fn Relay.handle(edit self, seat: Seat, message: Message) fails Refusal {
         }
     }
   } else {
-    why = @why_unseated(seat)
+    why = @farewells.get(seat.connection) else :replaced
     fails why
+  }
+
+  claim if (old self).seen_by(seat.session, seat.side) is some(was)
+      and not @sessions.has(seat.session) {
+    final = was.after_message(message)
+    final.can_go_harmlessly() and @will_tell(final, :abandoned)
   }
 
   edit session = @sessions.get(seat.session) else fail @why_unseated(seat)
@@ -261,6 +286,13 @@ pub fn Relay.handle(edit self, seat: Seat, message: Message) fails Refusal {
 
 // Wakes a session's connections, and frees it if it's over.
 fn Relay.finish_request(edit self, id: SessionId) {
+  claim announce(id) called and @differs_only_in(id, old self)
+  claim if (old @sessions).get(id) is some(session) and session.is_over() {
+    not @sessions.has(id) and every side: Side { @will_tell(session.seen_by(side), :abandoned) }
+  } else {
+    identical(self, old self)
+  }
+
   announce(id)
   if @sessions.get(id) is some(session) and session.is_over() {
     if session.last_connection() is some(connection) { @farewells[connection] = :abandoned }
@@ -296,6 +328,11 @@ pub fn Relay.leave(edit self, seat: Seat) {
     identical(self, Relay { ..old self, farewells: @farewells })
   }
 
+  claim every other: ConnectionNumber {
+    @farewells.get(other)
+      == if other == seat.connection { none } else { (old @farewells).get(other) }
+  }
+
   @farewells.swap_remove(seat.connection)
   edit session = @sessions.get(seat.session) else return
   session.leave(seat, Clock.monotonic())
@@ -317,11 +354,22 @@ pub fn Relay.expire(edit self, now: MonotonicTime) {
   }
 
   claim every id, session in @sessions { identical((old @sessions).get(id), session) }
+  claim every id, session in old @sessions {
+    if not @sessions.has(id) and session.last_connection() is some(connection) {
+      @farewells.get(connection) is some(:expired)
+    }
+  }
 
   max_absence = @limits.max_absence
   for id, session in @sessions {
     invariant every seen, each in @sessions {
       _rest.has(seen) or not each.has_expired(now, max_absence) or announce(seen) called
+    }
+
+    invariant every seen, each in @sessions {
+      if each.has_expired(now, max_absence) and each.last_connection() is some(connection) {
+        _rest.has(seen) or @farewells.get(connection) is some(:expired)
+      }
     }
 
     if session.has_expired(now, max_absence) {

@@ -294,6 +294,14 @@ pub spec fn View.is_still_owed(self, now: MonotonicTime, max_absence: Duration) 
   }
 }
 
+// Whether the session is finished or given up, and each end has all that was sent to it, or has
+// quit. This doesn't go by `is_over`, so that it can judge that rule.
+pub spec fn View.can_go_harmlessly(self) -> Bool {
+  (@is_done() or @me.presence is :quit or @peer.presence is :quit)
+    and (@me.presence is :quit or @peer.outgoing.acked >= @peer.outgoing.size())
+    and (@peer.presence is :quit or @me.outgoing.acked >= @me.outgoing.size())
+}
+
 pub spec fn View.keeps(self, was: View) -> Bool {
   @me.outgoing.keeps(was.me.outgoing) and @peer.outgoing.keeps(was.peer.outgoing)
 }

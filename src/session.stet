@@ -56,6 +56,13 @@ pub type Session {
 
   claim every method except [end, incoming] { @seen_by(:opener).keeps((old self).seen_by(:opener)) }
 
+  // Nothing but a message can count as a `quit`.
+  claim every method except [end, incoming, handle] {
+    every side: Side {
+      if @end(side).presence is :quit { (old self).end(side).presence is :quit }
+    }
+  }
+
   // An end never goes back to an older connection.
   claim every method except [end, incoming] {
     every side: Side {
@@ -289,7 +296,15 @@ pub fn Session.is_over(self) -> Bool {
 
 // The connection that's left in a session that's over or has expired, if there is one.
 pub fn Session.last_connection(self) -> ConnectionNumber? {
-  @ends.first_where(end => end.presence is :connected)?.holder
+  claim every side: Side {
+    view = @seen_by(side)
+    if view.me.presence is :connected and view.peer.presence is not :connected {
+      result == view.me.holder
+    }
+  }
+
+  if @end(:opener).presence is :connected { return @end(:opener).holder }
+  if @end(:joiner).presence is :connected { @end(:joiner).holder } else { none }
 }
 
 pub fn Session.handle(edit self, seat: Seat, message: Message) fails Refusal {
@@ -301,7 +316,19 @@ pub fn Session.handle(edit self, seat: Seat, message: Message) fails Refusal {
   }
 
   claim if succeeds { @seen_by(seat.side) == was.after_message(message) }
-  claim if @is_over() { (old self).seen_by(:opener).is_done() }
+  claim if @is_over() {
+    (old self).seen_by(:opener).is_done() or @ends.any(end => end.presence is :quit)
+  }
+
+  // Only an end's own `quit` makes it quit, and only its own `end` ends its stream.
+  claim every side: Side {
+    (before, after) = ((old self).end(side), @end(side))
+    (after.presence is not :quit
+        or before.presence is :quit
+        or (side == seat.side and message is :quit))
+      and (after.outgoing.is_ended == before.outgoing.is_ended
+        or (side == seat.side and message is :segment(:end(_))))
+  }
 
   // A connection that has been replaced can change nothing.
   claim if (old self).end(seat.side).holder != seat.connection { fails }

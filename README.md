@@ -38,6 +38,8 @@ An invitation is good for one ssh connection. Use it within sshd's `LoginGraceTi
 
 It's a break when the relay's connection closes, is reset, gets `busy` or `replaced`, or is silent for 15 s despite pings. The client dials again at once, and then with growing waits of at most 2 s. It prints a `reconnecting` line for each outage, and a `reconnected` line when that's over. It gives up when one outage lasts `--give-up`, which is at least 1s, and 1h by default.
 
+A client says `quit` when it gets SIGINT, SIGTERM or SIGHUP, and when its input, its output or its service's connection fails. It only tries on a connection that has already resumed, and for at most 2 s. Then it ends by that signal or with 1, and resets its service's connection. The other client writes out what the relay had already taken, and exits with 1 and `abandoned`. If the `quit` doesn't get through, the session waits and expires.
+
 | Exit code | Meaning |
 |-|-|
 | 0 | Both streams were written out whole. Only this shows that what came on standard output is complete. |
@@ -95,15 +97,20 @@ Each message is a line, and a `data` line is followed by exactly SIZE raw bytes.
 | `want POSITION` | I have bytes up to POSITION, so raise my LIMIT toward it as memory allows. |
 | `ping` | Send me an `ack`. A connection that sends nothing for 60 s is closed, whatever it's being sent, and its session waits. |
 | `bye` | I've seen `done`. The session is freed when both ends have said so. |
+| `quit` | I won't be back, and want nothing more that was sent to me. The relay hangs up, as after `bye`. Before a resume, or with anything after the word, it's a `bad_request`. |
 
 | The relay sends | Meaning |
 |-|-|
 | `data POSITION SIZE`, `end POSITION` | The next part of the other end's stream. |
 | `ack RECEIVED LIMIT` | The relay has your stream up to RECEIVED, and you may send up to LIMIT. At the limit you're paused, until another `ack` raises it. `resumed` says the same. |
 | `done` | Each end has acknowledged all of the other's stream. |
-| `error REASON` | The relay hangs up, and the request changed nothing. The reasons are `bad_request`, `busy`, `too_many_sessions`, `unknown_token`, `replaced`, `expired`, `bad_position`, `over_limit` and `not_done`. |
+| `error REASON` | The relay hangs up, and a request that it refused changed nothing. The reasons are `bad_request`, `busy`, `too_many_sessions`, `unknown_token`, `replaced`, `expired`, `abandoned`, `bad_position`, `over_limit` and `not_done`. |
 
 A session expires when both ends have been away for `--max-absence`. It also expires when one has, and the other has acknowledged all that the relay took from it, including any end marker. So a download can outlast its sender. Absence counts from when an end left, and until the session expires, either end may resume.
+
+After a `quit`, the relay sends the other end `error abandoned` and frees the session, with its place and its memory. Its tokens and invitation then get `unknown_token`, which is also what an end that was away finds. A broken or silent connection is never taken for a `quit`, and a `quit` is never passed on as the end of a stream.
+
+A `quit` doesn't take back what the relay has acknowledged. If the other end has yet to acknowledge any of that, including an end marker, the session stays until it does, or quits too, or has been away for `--max-absence`. Until then it can join and resume as usual, and its own bytes are dropped. The quitter's token stops working at once.
 
 Half of the memory is divided into a reserve for every stream that `--max-sessions` allows, which is 16 KiB by default. The other half is a pool, where a sender that says `want` may borrow a 16th of what the others have left. Senders are paused by their limit, and not by leaving their sockets unread, because their acknowledgements still have to get through.
 
@@ -115,7 +122,8 @@ These are proved of the relay's whole state, for each request that a connection 
 - A `join` is accepted exactly when the invitation is right, its end has never resumed, and no newer connection has joined.
 - A connection that has been replaced has every message refused, and is handed nothing more.
 - Every `open`, `join`, resume and message is accepted or refused as src/rules.stet and the session limits say, and a refused one changes nothing. An accepted one, or a drop, changes its own session only as those rules say, and no other session at all.
-- A session only goes when both ends have said `bye`, which needs both streams to be delivered, or when it expires. Each check for expiry removes exactly those that are due, and never drops a byte or an end marker unless its receiver has been away for `--max-absence`.
+- A session only goes when both ends have said `bye`, which needs both streams to be delivered, or after a `quit`, or when it expires. Each check for expiry removes exactly those that are due, and never drops a byte or an end marker unless its receiver has quit, or has been away for `--max-absence`.
+- An end only counts as having quit by its own `quit`, which ends neither stream. The session goes as soon as each end has either quit or acknowledged all that the relay took for it. An end that's still connected is then marked to be told `abandoned`.
 - Unacknowledged bytes never exceed the memory that the relay was given. Every stream has room for its reserve at all times, whatever the others have borrowed, up to position 2^55. After each message, resume or drop, both ends of that session have their share of the pool.
 - Each message, resume, drop or expiry that changes a session calls the one-line function that wakes its connections.
 - Each token and invitation has at least 16 random bytes, drawn for it alone. A wrong one is refused with `unknown_token`, whatever the session holds. Sessions aren't hidden altogether: a token shows how many were opened before it, and a limit shows how much of the pool is in use.
@@ -144,7 +152,7 @@ The proofs take the language's libraries on trust, and don't follow bytes from o
 - That a writer which is woken gets its batch, that an ended connection counts as a drop, and so that streams keep moving and a close does finish.
 - That a connection which ends or is replaced gives up its place, and that closing one frees it in time for a newcomer. So it's tested, and not proved, that a crowd can't keep a caller out.
 - That expiry is checked every second, the timeouts, and shutdown.
-- A client's reading and writing of lines and bytes, and so that two clients and a relay together deliver a stream. Also its reconnecting, pings, messages, exit codes and memory, and resetting a service.
+- A client's reading and writing of lines and bytes, and so that two clients and a relay together deliver a stream. Also its reconnecting, pings, messages, exit codes and memory, signals, when it says `quit`, and resetting a service.
 - That a full relay's sessions fit the memory that's checked at startup, whatever they carried before.
 
 Nothing checks that comparing tokens takes constant time. Whether the process has the memory that the options ask for is checked when it starts.

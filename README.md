@@ -123,33 +123,37 @@ These are proved of the relay's whole state, for each request that a connection 
 - A connection that has been replaced has every message refused, and is handed nothing more.
 - Every `open`, `join`, resume and message is accepted or refused as src/rules.stet and the session limits say, and a refused one changes nothing. An accepted one, or a drop, changes its own session only as those rules say, and no other session at all.
 - A session only goes when both ends have said `bye`, which needs both streams to be delivered, or after a `quit`, or when it expires. Each check for expiry removes exactly those that are due, and never drops a byte or an end marker unless its receiver has quit, or has been away for `--max-absence`.
-- An end only counts as having quit by its own `quit`, which ends neither stream. The session goes as soon as each end has either quit or acknowledged all that the relay took for it. An end that's still connected is then marked to be told `abandoned`.
+- An end only counts as having quit by its own `quit`, which ends neither stream. After a `quit`, the session goes as soon as the other end has acknowledged all that the quitter sent, or has quit too. If that end is still connected, the reason kept for it is `abandoned`.
 - Unacknowledged bytes never exceed the memory that the relay was given. Every stream has room for its reserve at all times, whatever the others have borrowed, up to position 2^55. After each message, resume or drop, both ends of that session have their share of the pool.
-- Each message, resume, drop or expiry that changes a session calls the one-line function that wakes its connections.
+- Each message, resume, drop or expiry that changes a session asks for its connections to be woken.
 - Each token and invitation has at least 16 random bytes, drawn for it alone. A wrong one is refused with `unknown_token`, whatever the session holds. Sessions aren't hidden altogether: a token shows how many were opened before it, and a limit shows how much of the pool is in use.
 - There are never so many sessions that their ends would take every connection.
 - Changing the state can't panic, short of counting 2^63 connections or sessions.
 
-These are proved of the relay's list of connections:
+These are proved of the relay's list of connections, if they're added in the order that they arrived:
 - A newcomer gets a place unless ends that have resumed hold them all, and nobody gives way until the list is full.
 - The one that gives way is one that the relay has hung up on, or else the oldest that hasn't resumed. One that's listed as resumed keeps its place until it departs.
 
-These are proved of a connection:
+These are proved of each connection, on the relay's side:
 - It's put on that list before it's read from, and is marked there when it resumes. It closes the connection that the list names, and no other.
 - It resumes at most once, with the token and position that it parsed. It joins and resumes with the number that it got on arrival. A session that it opens counts against its own address. It passes each message that it has parsed to its session once, with the bytes that it read. It writes each batch of replies whole before it takes the next, or else stops.
 - It only writes in ways that refuse to go on after an unfinished write, so an `error` line can't land among the other end's bytes. The one exception is `busy`, which only goes to a connection that's listed as not having resumed.
-- Once it has resumed, no read relies on the listener's idle timeout, which bytes sent to a caller would put off.
+- Once it has resumed, it doesn't use the server library's idle timeout, which would keep a silent caller connected while it's being sent bytes.
 - A line that's accepted is read as the command and the position that it spells. `data`, `end`, `ack`, `resumed` and `done` are written as the protocol says.
 
-These are proved of a client:
-- Each piece of input is added to its stream once, and only the input's own end ends that stream. Each `data` that it makes has the stream's bytes at that position and is within the limit, `end` only follows the last byte of an ended stream, and `want` only covers bytes that it has read.
-- If each `data` and `end` that it's given is a true part of the other stream, what it holds is always the start of that stream, and has only ended if it's all of it. It's handed exactly the next part of that to write out.
-- A part only counts as written once its write has succeeded, and that's the position that it acknowledges or resumes from.
-- It only succeeds after reading `done`, with its own end marker sent, and all of the other stream counted as written.
+These are proved of a client's record of the two streams:
+- Its own stream only ends when a read of its input reports the end. If a program that feeds its standard input dies, that looks like the end too.
+- Each `data` that it makes has its stream's bytes at that position, and is within the limit that it has recorded. `end` only follows the last byte of an ended stream, and `want` only covers bytes that the stream has.
+- If each `data` and `end` that the record is given is a true part of the other stream, it always has the start of that stream, and only has the end once it has every byte. It offers exactly the next part to be written out.
+- Each `ack` that it makes has the position that it counts as written out.
+- The client only succeeds after reading `done`, with its own end marker counted as sent, and all of the other stream counted as written out.
+
+It's only tested that the record matches what the client really reads and writes: that each piece of input and each `data` reaches the record once and unchanged, that what counts as written out really was, and that the client resumes from there. With `--to`, only the end marker waits until the service's machine has everything. Bytes count as written out once they're queued, so a stream that's cut short can lose its last ones (see REVIEWS.md).
 
 The proofs take the language's libraries on trust, and don't follow bytes from one socket to the other. These are only tested:
 - Reading the options, which lines are accepted, the size on a `data` line, how tokens are spelled, and sending errors and the answers to `open`, `join` and `resume`.
-- That a writer which is woken gets its batch, that an ended connection counts as a drop, and so that streams keep moving and a close does finish.
+- That connections are numbered as they arrive, which decides which is newer, and that the relay hangs up after `bye` or `quit`, so that a quitter can add nothing more.
+- That a connection wakes and gets the replies that it's due, that an ended connection counts as a drop, and so that streams keep moving and a close does finish.
 - That a connection which ends or is replaced gives up its place, and that closing one frees it in time for a newcomer. So it's tested, and not proved, that a crowd can't keep a caller out.
 - That expiry is checked every second, the timeouts, and shutdown.
 - A client's reading and writing of lines and bytes, and so that two clients and a relay together deliver a stream. Also its reconnecting, pings, messages, exit codes and memory, signals, when it says `quit`, and resetting a service.

@@ -32,3 +32,32 @@ All of it was on the built program, over loopback, and went as documented apart 
 - A client that's suspended for 75 s, a greeting typed over 75 s, and downloads at 2,000 and 20,000 bytes a second.
 
 I didn't try a real sshd, a relay whose process is nearly out of memory, a sustained flood of connections, or timing the comparison of tokens.
+
+## 2027-01-07, at dbfe061
+One new bug. The code hasn't changed since the review above, so its findings stand, and I looked elsewhere. No run gave wrong or reordered bytes, or a panic. The names and defaults are as above.
+
+### Bugs
+**1. If a service has closed, a delay of two minutes breaks the session, and can lose the end of its answer.**
+- Input: Ann's `--to` names a service that reads a request, sends 15,000,000 bytes, and closes cleanly with nothing unread. Bob sends the request. Then his connection is cut, his input ends, and he can't reach the relay for 130 s.
+- Right answer: Bob gets all 15,000,000 bytes, and both exit with 0, as they do after an outage of 30 s. SPEC.md keeps alive "streams that were halfway through closing", and rules 1 and 2 of NOTES.md promise the bytes and the close. The outage is far short of `--max-absence` and `--give-up`. NOTES.md lets a client fail if a service resets after closing, but this one only closed, and was sent nothing afterward. Over plain TCP, a reader that waits 130 s and then ends its direction gets every byte.
+- What it did: Bob got 8,404,992 bytes, and exited with 1 and `abandoned`. Ann exited with 1 and `the service's connection failed`. Outages of 200 s and 330 s did the same.
+- It needs no outage. The service sends at once and closes, and Bob joins later with empty input. After 5, 45, 70 or 100 s, all is well. After 130, 200 or 330 s, he gets 7 to 8.4 MB of the 15 MB. An answer of 6 bytes arrives whole, but both still exit with 1. So they do if Bob reads the whole answer before he ends his input. A service that only shuts down its sending side, and keeps its socket open, is fine after 200 s.
+
+### For the owner to decide
+README.md, NOTES.md or a ticket allows each of these. I saw each, and each could hurt a user.
+1. **ssh hangs when its server closes the connection.** A client's standard output stays open until it exits, so its reader isn't told that the other stream has ended. The client's ticket allowed that, but neither README.md nor NOTES.md says it. With README.md's `ProxyCommand`, and a stand-in server that closes after reading ssh's greeting, a real ssh was still waiting 90 s later. Over plain TCP, it says `Connection closed` at once.
+2. **One stranger can take every session of a small relay.** With `STET_MEMORY=480M`, 336 sessions fit, which is under the default quota of 1024 for an address. One connection said `open` 336 times and left. 70 s later, `open` from another address got `too_many_sessions`, and those sessions last for `--max-absence`. With a limit of 1024 open files, only 308 fit.
+3. **One wrong answer to a redial ends a client.** During an outage, one dial is answered with `HTTP/1.1 400 Bad Request`, as by a new network's sign-in page. The client exits with 1, though the next dial would have worked. Its token goes with it, and the other end is left waiting.
+4. **A file that's cut short can give two exits with 0.** The program that feeds Ann's input is killed after `hel`. Bob's output is `hel`, and both exit with 0, which README.md says shows that it's complete. Closing the terminal under `cat | tmp/main open …` also gave Bob's service a clean end, in 1 of 30 runs.
+5. **Behind a tunnel, a late `join` can still cancel a newer token.** A proxy holds up Bob's first connection, so he joins on a second. The proxy then dials the relay for the first, between his `joined` and his `resume`. The relay takes that one for the newer, and Bob exits with 1 and `unknown_token`. The window is one round trip.
+6. **A reader that pauses can download a stream many times over.** Bob's reader pauses for 2 s after each 10 MB of 300 MB. His link carried 1,791 MB with `--memory-mib 4096`, 1,226 MB with `--max-sessions 1`, and 300 MB with the defaults. Nothing is printed, and it took no longer on loopback.
+
+### What I tried
+All of it was on the built program, over loopback, and went as documented apart from the above.
+- Relays with 16 MB to 8 GB, started with `--memory-mib` up to the edge of that, and filled by senders whose receivers had stalled, some stopping inside a `data` message. Every end then resumed, and got all that the relay had taken.
+- 40 s each of 1,000 connections pouring in `want`, empty `data` or `join`, and of 60,000 new connections a second. A live session and a resume each took at most 0.04 s.
+- Five minutes each of an idle service, a 20,000-byte-a-second link in either direction with both directions busy, and a cut under a stalled reader. That last printed one more `reconnecting` on a healthy link, and lost nothing. Also services that only read 200 s after their client had exited, and 200 MB with 200 ms added to each client's round trip.
+- Over 800 resets of a service, or of one TCP socket that's both standard streams, most of them in mid-transfer. None was passed on as an end. Also closing the terminal under bash and dash.
+- Standard streams that are nonblocking, stalled terminals, files at an offset or appended to, and one file for both. A closed standard error, IPv6 and host names, and one session carried inside another.
+
+I didn't try a real sshd, a real TLS tunnel, a link that loses packets, or timing the comparison of tokens.

@@ -1,7 +1,7 @@
 # Notes
 
 ## Open questions about the spec
-- **Should a `quit` drop what the quitter has already sent?** The ticket frees the session at once, but rule 5 forbids dropping what the relay has acknowledged while its receiver is in time to fetch it. I kept the rule: `abandoned` and the freeing wait until the other end has acknowledged it all, or the session expires. So if I send a byte and quit before anyone joins, my invitation still works, and my session keeps its place for `--max-absence`. A connected receiver that has stalled keeps it for as long as it stalls.
+None.
 
 ## Rules that must always hold
 1. I receive the other side's bytes exactly once and in order, however often either of us drops.
@@ -19,6 +19,7 @@
 13. A stream that was cut short is never passed on as ended.
 14. A broken or silent connection is never taken for a `quit`.
 15. A `quit` is never passed on as the end of a stream.
+16. Bytes that the relay has acknowledged reach my output or my service, if I come in time and neither fails nor is stopped.
 
 ## Other rules that a user would notice
 - Anyone who can reach the relay may open a session, up to a quota for each address.
@@ -36,6 +37,7 @@
 - A limit never falls during a connection. A drop or a resume takes back borrowed room that wasn't used, and forgets the `want`.
 - Room that my own session frees, as when the other end drops, is announced at once. Room that other sessions free reaches a paused sender at the next message in its own session, which may be a `ping`.
 - An end that has never resumed counts as away from the moment of `open`.
+- A `quit` doesn't take back what the relay has acknowledged. So if I send a byte and quit before anyone joins, my invitation still works, and my session keeps its place for `--max-absence`. A connected receiver that has stalled keeps it for as long as it stalls.
 - Once an end has quit, its token gets `unknown_token`, even while its session waits for the other end. Bytes that are sent to it meanwhile are acknowledged and dropped.
 - An end that's away when a `quit` frees its session gets `unknown_token` on its return, and not `abandoned`.
 - No address has a cap on its connections, since the callers behind it may not be the same person.

@@ -175,3 +175,7 @@ The gate leaves out slow/silence.stet, which takes a minute. Run it after a chan
 It also leaves out slow/stall.sh, which takes four minutes. Run it after a change to `link` or `local`:
 
     stet build && PROGRAM=tmp/main PORT=9000 slow/stall.sh
+
+And it leaves out slow/delay.py, which takes two minutes. Run it after a change to `local`:
+
+    stet build && PROGRAM=tmp/main PORT=9000 slow/delay.py

@@ -5,6 +5,7 @@ The program's path is in PROGRAM, and a free port is in PORT. STALL is how many 
 stalls for, which slow/stall.sh raises past every timeout.
 """
 import contextlib
+import fcntl
 import itertools
 import os
 import random
@@ -13,6 +14,7 @@ import signal
 import socket
 import struct
 import subprocess
+import termios
 import threading
 import time
 from concurrent.futures import ThreadPoolExecutor
@@ -59,6 +61,17 @@ def start_with_service():
     with socket.create_server(("127.0.0.1", 0)) as listener:
         ann, bob = start_pair(RELAY, "--to", "%s:%d" % listener.getsockname())
         return ann, bob, listener.accept()[0]
+
+
+def open_with_service():
+    with socket.create_server(("127.0.0.1", 0)) as listener:
+        ann = start("open", RELAY, "--to", "%s:%d" % listener.getsockname())
+        return ann, ann.stderr.readline().split()[1], listener.accept()[0]
+
+
+def reset(service):
+    service.setsockopt(socket.SOL_SOCKET, socket.SO_LINGER, struct.pack("ii", 1, 0))
+    service.close()
 
 
 def in_background(work, *arguments):
@@ -224,11 +237,44 @@ def service_resets_under_a_write():
             bob = start("join", RELAY, ann.stderr.readline().split()[1], "--to", address)
             bobs_service = listener.accept()[0]
         anns_service.sendall(BLOCK * 15)
-        bobs_service.setsockopt(socket.SOL_SOCKET, socket.SO_LINGER, struct.pack("ii", 1, 0))
-        bobs_service.close()
+        reset(bobs_service)
         assert bob.wait(5) == 1 and b"service" in bob.stderr.read()
         expect_abandoned(ann)
         expect_reset(anns_service)
+
+
+# A machine forgets a connection a while after its service has closed it, and then answers a
+# keepalive probe with a reset. This takes a second, and slow/delay.py waits for the real thing.
+def close_and_forget(service):
+    service.shutdown(socket.SHUT_WR)
+    while fcntl.ioctl(service, termios.TIOCOUTQ, bytes(4)) != bytes(4):
+        time.sleep(0.01)
+    time.sleep(1)
+    reset(service)
+
+
+def joins_after_the_service_closed(size, close):
+    ann, invitation, service = open_with_service()
+    answer = os.urandom(size)
+    service.sendall(answer)
+    close(service)
+    bob = start("join", RELAY, invitation, stdin=subprocess.DEVNULL)
+    output = bob.stdout.read()
+    assert output == answer, f"Bob got {len(output)} of {size} bytes"
+    expect_success(ann, bob)
+
+
+def sends_after_the_service_closed():
+    with relay():
+        ann, invitation, service = open_with_service()
+        bob = start("join", RELAY, invitation)
+        service.sendall(b"hi")
+        service.close()
+        assert bob.stdout.read(2) == b"hi"
+        time.sleep(1)
+        send_all(bob, [b"x"])
+        assert ann.wait(5) == 1 and b"service" in ann.stderr.read()
+        expect_abandoned(bob)
 
 
 def output_closes():
@@ -270,19 +316,24 @@ def input_fails():
         assert ann.returncode == 1 and b"standard input" in ann.stderr, ann
 
 
-many_cuts()
-cut_short("ann", signal.SIGKILL)
-cut_short("bob", signal.SIGKILL)
-cut_short("bob", signal.SIGTERM)
-for how in [signal.SIGINT, signal.SIGTERM, signal.SIGHUP] * 10:
-    quits_at(how)
-quits_under_a_write()
-quits_with_a_stalled_reader()
-service_resets_under_a_write()
-output_closes()
-output_closes_under_an_endless_input()
-input_fails_in_a_session()
-input_fails()
-stalled_reader()
-stalled_reader("--max-sessions", "1")  # This relay sends further ahead than a client holds.
-stalled_service()
+if __name__ == "__main__":
+    many_cuts()
+    cut_short("ann", signal.SIGKILL)
+    cut_short("bob", signal.SIGKILL)
+    cut_short("bob", signal.SIGTERM)
+    for how in [signal.SIGINT, signal.SIGTERM, signal.SIGHUP] * 10:
+        quits_at(how)
+    quits_under_a_write()
+    quits_with_a_stalled_reader()
+    service_resets_under_a_write()
+    with relay():
+        for size in 6, 15_000_000:
+            joins_after_the_service_closed(size, close_and_forget)
+    sends_after_the_service_closed()
+    output_closes()
+    output_closes_under_an_endless_input()
+    input_fails_in_a_session()
+    input_fails()
+    stalled_reader()
+    stalled_reader("--max-sessions", "1")  # This relay sends further ahead than a client holds.
+    stalled_service()

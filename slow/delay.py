@@ -1,0 +1,64 @@
+#!/usr/bin/env python3
+"""Holds built clients up for longer than a machine remembers a closed connection.
+
+It takes a little over two minutes, and needs PROGRAM and PORT, as test/clients.py does.
+"""
+import os
+import socket
+import sys
+import time
+from concurrent.futures import ThreadPoolExecutor
+
+sys.path.append(os.path.join(os.path.dirname(__file__), "../test"))
+from clients import (
+    expect_success,
+    forward,
+    in_background,
+    joins_after_the_service_closed,
+    open_with_service,
+    relay,
+    start,
+)
+
+DELAY = 130
+
+
+def close_and_wait(service):
+    service.close()
+    time.sleep(DELAY)
+
+
+def accept(listener):
+    caller = listener.accept()[0]
+    in_background(forward, caller, sys.maxsize)
+    return caller
+
+
+def outage_after_a_request():
+    ann, invitation, service = open_with_service()
+    with socket.create_server(("127.0.0.1", 0)) as listener:
+        address = listener.getsockname()
+        bob = start("join", "%s:%d" % address, invitation)
+        link = accept(listener)
+    bob.stdin.raw.write(b"get")
+    assert service.recv(9) == b"get"
+    link.shutdown(socket.SHUT_RDWR)
+    bob.stdin.close()
+    answer = os.urandom(15_000_000)
+    service.sendall(answer)
+    close_and_wait(service)
+    with socket.create_server(address) as listener:
+        accept(listener)
+        output = bob.stdout.read()
+    assert output == answer, f"Bob got {len(output)} bytes"
+    expect_success(ann, bob)
+
+
+with relay(), ThreadPoolExecutor() as pool:
+    runs = [
+        pool.submit(joins_after_the_service_closed, 6, close_and_wait),
+        pool.submit(joins_after_the_service_closed, 15_000_000, close_and_wait),
+        pool.submit(outage_after_a_request),
+    ]
+    failures = [repr(run.exception()) for run in runs if run.exception()]
+    assert not failures, failures

@@ -277,6 +277,46 @@ def sends_after_the_service_closed():
         expect_abandoned(bob)
 
 
+# Whatever a service has exchanged, how it ends decides whether it has failed.
+def service_ends(request_size, answer_size, answers_first, ending):
+    ann, invitation, service = open_with_service()
+    bob = start("join", RELAY, invitation)
+    service.sendall(b"!")
+    assert bob.stdout.raw.read(1) == b"!"
+    request, answer = os.urandom(request_size), os.urandom(answer_size)
+    if answers_first:
+        service.sendall(answer)
+        if ending != "resets":
+            service.shutdown(socket.SHUT_WR)
+    in_background(bob.stdin.raw.write, request)
+    assert service.recv(request_size, socket.MSG_WAITALL) == request
+    if not answers_first:
+        service.sendall(answer)
+
+    if ending == "resets":
+        reset(service)
+    elif ending.startswith("is forgotten"):
+        close_and_forget(service)
+    else:
+        service.close()
+    time.sleep(0.5)
+
+    output = bob.communicate(b"x" if ending.endswith("sent more") else b"", timeout=20)[0]
+    exits = [ann.wait(5), bob.returncode]
+    if ending in ("closes", "is forgotten"):
+        return exits == [0, 0] and output == answer
+    return exits == [1, 1] and answer.startswith(output)
+
+
+def every_way_for_a_service_to_end():
+    endings = ["resets", "closes", "closes, sent more", "is forgotten", "is forgotten, sent more"]
+    cases = itertools.product([0, 3, 1_000_000], [0, 1_000_000], [False, True], endings)
+    with relay(), ThreadPoolExecutor(30) as pool:
+        runs = {case: pool.submit(service_ends, *case) for case in cases}
+        wrong = [case for case, run in runs.items() if not run.result()]
+        assert not wrong, wrong
+
+
 def output_closes():
     with relay():
         ann, bob = start_pair(RELAY)
@@ -330,6 +370,7 @@ if __name__ == "__main__":
         for size in 6, 15_000_000:
             joins_after_the_service_closed(size, close_and_forget)
     sends_after_the_service_closed()
+    every_way_for_a_service_to_end()
     output_closes()
     output_closes_under_an_endless_input()
     input_fails_in_a_session()

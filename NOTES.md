@@ -54,4 +54,6 @@ None.
 - A client that fails doesn't wait to write out the bytes that it still holds.
 - A client that has seen `done` says `bye` and not `quit`, even after a signal.
 - A signal that was ignored when a client started, as under `nohup`, stays ignored.
-- A stream to a service counts as written out whole once the service's machine has taken every byte. If a service resets after closing its own direction, the client notices when it next has bytes or an end to pass on.
+- A stream to a service counts as written out whole once the service's machine has taken every byte. Whether the service goes on to read them can't be seen.
+- A service that has closed cleanly hasn't failed, however long the rest takes, and even if its machine then resets the connection. It has failed if it resets before closing, or can't take bytes that are sent to it later. The client notices the latter when it next has bytes or an end to pass on.
+- A client reads about 16 MiB of an answer ahead of the relay. If a service closes while more than that is held up, its machine may give up on the rest after some minutes, as over plain TCP. That's a reset before the close.

@@ -108,6 +108,10 @@ pub fn Download.receive(edit self, segment: Segment) fails Violation {
 // A relay that's repeating bytes jumps ahead when it hears that they've been written.
 fn Download.may_come_next(self, at: Size) -> Bool { @cursor <= at <= max(@cursor, @acked) }
 
+pub fn Download.has_output(self) -> Bool {
+  @written < @backlog.end + if @is_ended { 1 } else { 0 }
+}
+
 // Returns what's to be written out next. It stays here until `mark_written`.
 pub fn Download.next_output(self) -> Segment? {
   claim match result {

@@ -53,18 +53,22 @@ fn read_chunk(service: net.ConnId?) -> List<u8>? {
 // Runs until the other end's stream ends, or the task is canceled.
 pub fn write_output(service: net.ConnId?) {
   // Each segment is written once, and only counts as written when that has succeeded.
-  claim before write_segment(_, segment) {
+  claim before write_segment(_, segment, _) {
     last await_output returned some(next)
       and next == segment
       and write_segment.calls.size == Pipe.mark_written.calls.size
   }
 
-  claim before Pipe.mark_written(segment) { last write_segment(service, segment) returned _ }
+  claim before Pipe.mark_written(segment) { last write_segment(service, segment, _) returned _ }
 
+  // A service's machine resets a connection that has been closed for a while. That would hide
+  // whether it had taken everything, so this finds out as soon as there's nothing to write.
+  var is_delivered = true
   while await_output() is some(segment) {
-    write_segment(service, segment)
+    write_segment(service, segment, is_delivered)
     Pipe.mark_written(segment)
     if segment is :end(_) { return }
+    is_delivered = service is some(socket) and await_delivery(socket, () => Pipe.has_output())
   }
 }
 
@@ -73,7 +77,8 @@ fn await_output() -> Segment? {
   segment
 }
 
-fn write_segment(service: net.ConnId?, segment: Segment) {
+// `is_delivered` says that the service's machine is known to have all the earlier segments.
+fn write_segment(service: net.ConnId?, segment: Segment, is_delivered: Bool) {
   claim before Net.shutdown(_) { segment is :end(_) }
 
   socket = service else {
@@ -88,18 +93,22 @@ fn write_segment(service: net.ConnId?, segment: Segment) {
       if outcome is not :sent { fail service_failure() }
     }
     :end(_) => {
-      await_delivery(socket)
+      if not is_delivered and not await_delivery(socket, () => false) { fail service_failure() }
       Net.shutdown(socket)
     }
   }
 }
 
-// A write succeeds even if the service has gone, and only the reset that follows shows it.
-fn await_delivery(service: net.Conn) {
-  loop {
+// Returns true once the service's machine has all that was written, or false if the connection
+// breaks, the task is canceled or `should_stop` holds first. A write succeeds even if the service
+// has gone, and only the reset that follows shows it.
+fn await_delivery(service: net.Conn, should_stop: nonblocking fn() -> Bool) -> Bool {
+  while not should_stop() and not tasks.is_canceled() {
     is_delivered = Net.unacked_bytes(service) == 0
-    if Net.peek(service) is :broken { fail service_failure() }
-    if is_delivered { return }
-    if tasks.sleep(20ms) is not :woke { fail service_failure() }
+    if Net.peek(service) is :broken { return false }
+    if is_delivered { return true }
+    _ = pipe.changes.wait_until(20ms, should_stop)
   }
+
+  false
 }

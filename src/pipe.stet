@@ -11,6 +11,7 @@ pub shared port Pipe = Streams {
   has_room_for_input,
   add_input,
   end_input,
+  has_output,
   next_output,
   mark_written,
   resume_download,
@@ -42,6 +43,8 @@ pub fn Streams.end_input(edit self) {
   @upload.end()
   changes.wake_all()
 }
+
+pub fn Streams.has_output(self) -> Bool { @download.has_output() }
 
 pub fn Streams.next_output(self) -> Segment? { @download.next_output() }
 

@@ -111,6 +111,17 @@ def expect_reset(service):
         raise AssertionError(f"the service read {service.recv(9)}, and not a reset")
 
 
+def read_until_reset(service, pause=0):
+    service.settimeout(20)
+    taken = bytearray()
+    with contextlib.suppress(ConnectionResetError):
+        while piece := service.recv(16_384):
+            taken += piece
+            time.sleep(pause)
+        raise AssertionError("the service read an end, and not a reset")
+    return taken
+
+
 def peak_memory(process):
     with open(f"/proc/{process.pid}/status") as status:
         return next(int(line.split()[1]) * 1024 for line in status if line.startswith("VmHWM"))
@@ -317,6 +328,29 @@ def every_way_for_a_service_to_end():
         assert not wrong, wrong
 
 
+def quits_ahead_of_a_slow_service():
+    with relay():
+        ann, bob, service = start_with_service()
+        ann.stdin.raw.write(BLOCK)
+        threading.Timer(1, ann.terminate).start()
+        taken = read_until_reset(service, pause=0.05)
+        assert taken == BLOCK, f"the service got {len(taken)} bytes"
+        expect_abandoned(bob)
+
+
+def quits_ahead_of_a_stalled_service():
+    with relay():
+        ann, bob, service = start_with_service()
+        ann.stdin.raw.write(BLOCK)
+        time.sleep(1)
+        ann.terminate()
+        assert ann.wait(3) == -signal.SIGTERM
+        time.sleep(5)
+        assert bob.poll() is None
+        bob.terminate()
+        assert bob.wait(3) == -signal.SIGTERM and bob.stderr.read() == b""
+
+
 def output_closes():
     with relay():
         ann, bob = start_pair(RELAY)
@@ -371,6 +405,8 @@ if __name__ == "__main__":
             joins_after_the_service_closed(size, close_and_forget)
     sends_after_the_service_closed()
     every_way_for_a_service_to_end()
+    quits_ahead_of_a_slow_service()
+    quits_ahead_of_a_stalled_service()
     output_closes()
     output_closes_under_an_endless_input()
     input_fails_in_a_session()

@@ -12,8 +12,7 @@ from concurrent.futures import ThreadPoolExecutor
 sys.path.append(os.path.join(os.path.dirname(__file__), "../test"))
 from clients import (
     expect_success,
-    forward,
-    in_background,
+    forward_next,
     joins_after_the_service_closed,
     open_with_service,
     relay,
@@ -28,18 +27,12 @@ def close_and_wait(service):
     time.sleep(DELAY)
 
 
-def accept(listener):
-    caller = listener.accept()[0]
-    in_background(forward, caller, sys.maxsize)
-    return caller
-
-
 def outage_after_a_request():
     ann, invitation, service = open_with_service()
     with socket.create_server(("127.0.0.1", 0)) as listener:
         address = listener.getsockname()
         bob = start("join", "%s:%d" % address, invitation)
-        link = accept(listener)
+        link = forward_next(listener)
     bob.stdin.raw.write(b"get")
     assert service.recv(9) == b"get"
     link.shutdown(socket.SHUT_RDWR)
@@ -48,7 +41,7 @@ def outage_after_a_request():
     service.sendall(answer)
     close_and_wait(service)
     with socket.create_server(address) as listener:
-        accept(listener)
+        forward_next(listener)
         output = bob.stdout.read()
     assert output == answer, f"Bob got {len(output)} bytes"
     expect_success(ann, bob)

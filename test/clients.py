@@ -7,6 +7,7 @@ stalls for, which slow/stall.sh raises past every timeout.
 import contextlib
 import fcntl
 import itertools
+import math
 import os
 import random
 import select
@@ -122,6 +123,13 @@ def read_until_reset(service, pause=0):
     return taken
 
 
+def expect_all(is_right, cases):
+    with ThreadPoolExecutor(30) as pool:
+        runs = {case: pool.submit(is_right, *case) for case in cases}
+    wrong = [case for case, run in runs.items() if not run.result()]
+    assert not wrong, wrong
+
+
 def peak_memory(process):
     with open(f"/proc/{process.pid}/status") as status:
         return next(int(line.split()[1]) * 1024 for line in status if line.startswith("VmHWM"))
@@ -170,6 +178,12 @@ def forward(caller, budget):
                 return
             (far if source is caller else caller).sendall(piece)
             budget -= len(piece)
+
+
+def forward_next(listener):
+    caller = listener.accept()[0]
+    in_background(forward, caller, math.inf)
+    return caller
 
 
 def many_cuts():
@@ -322,10 +336,8 @@ def service_ends(request_size, answer_size, answers_first, ending):
 def every_way_for_a_service_to_end():
     endings = ["resets", "closes", "closes, sent more", "is forgotten", "is forgotten, sent more"]
     cases = itertools.product([0, 3, 1_000_000], [0, 1_000_000], [False, True], endings)
-    with relay(), ThreadPoolExecutor(30) as pool:
-        runs = {case: pool.submit(service_ends, *case) for case in cases}
-        wrong = [case for case, run in runs.items() if not run.result()]
-        assert not wrong, wrong
+    with relay():
+        expect_all(service_ends, cases)
 
 
 def quits_ahead_of_a_slow_service():
@@ -349,6 +361,62 @@ def quits_ahead_of_a_stalled_service():
         assert bob.poll() is None
         bob.terminate()
         assert bob.wait(3) == -signal.SIGTERM and bob.stderr.read() == b""
+
+
+# Ann speaks by hand. Returns her connection and her invitation, once the relay has all of `stream`.
+def send_by_hand(stream):
+    ann = socket.create_connection(("127.0.0.1", PORT))
+    replies = (line.split() for line in ann.makefile("rb"))
+    ann.sendall(b"open\n")
+    _, token, invitation = next(replies)
+    ann.sendall(b"resume %s 0\nwant %d\n" % (token, len(stream)))
+    next(words for words in replies if int(words[2]) >= len(stream))
+    for at in range(0, len(stream), 50_000):
+        piece = stream[at : at + 50_000]
+        ann.sendall(b"data %d %d\n%s" % (at, len(piece), piece))
+    next(words for words in replies if int(words[1]) == len(stream))
+    return ann, invitation
+
+
+# The session goes while most of Ann's bytes are queued on Bob's machine. He's told `reason`.
+def session_goes(size, reason, habit):
+    stream = os.urandom(size)
+    ann, invitation = send_by_hand(stream)
+    proxy, door = (socket.create_server(("127.0.0.1", 0)) for _ in range(2))
+    door.setsockopt(socket.SOL_SOCKET, socket.SO_RCVBUF, 4096)
+    with proxy, door:
+        addresses = ["%s:%d" % listener.getsockname() for listener in (proxy, door)]
+        bob = start("join", addresses[0], invitation, "--to", addresses[1])
+        service, link = door.accept()[0], forward_next(proxy)
+        time.sleep(1)
+        if reason == "unknown_token":
+            link.shutdown(socket.SHUT_RDWR)
+        if reason != "expired":
+            ann.sendall(b"quit\n")
+        ann.shutdown(socket.SHUT_WR)
+        if reason == "unknown_token":
+            time.sleep(0.5)
+            forward_next(proxy)
+
+    time.sleep(4)
+    if habit == "resets":
+        reset(service)
+        return bob.wait(5) == 1
+    if habit == "talks first":
+        service.settimeout(20)
+        try:
+            service.sendall(BLOCK * 30)
+        except OSError:
+            return False
+    is_whole = read_until_reset(service) == stream
+    return is_whole and bob.wait(5) == 1 and reason.encode() in bob.stderr.read()
+
+
+def every_way_for_a_session_to_go():
+    reasons = ["abandoned", "expired", "unknown_token"]
+    cases = itertools.product([20_000, 100_000], reasons, ["reads", "talks first", "resets"])
+    with relay("--max-absence", "2s"):
+        expect_all(session_goes, cases)
 
 
 def output_closes():
@@ -407,6 +475,7 @@ if __name__ == "__main__":
     every_way_for_a_service_to_end()
     quits_ahead_of_a_slow_service()
     quits_ahead_of_a_stalled_service()
+    every_way_for_a_session_to_go()
     output_closes()
     output_closes_under_an_endless_input()
     input_fails_in_a_session()

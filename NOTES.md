@@ -52,6 +52,7 @@ None.
 - An invitation that isn't one word of visible ASCII is a bad command line. The relay judges any other.
 - A client never prints a line of the relay's that it can't read, since a token may be in it.
 - A client that fails doesn't wait to write out the bytes that it still holds.
+- The wait for a service after `abandoned` or `expired` also follows `unknown_token`, if the client has queued all that it got. That's what an end finds if it was away at a `quit`. What the service sends meanwhile is dropped.
 - A client that has seen `done` says `bye` and not `quit`, even after a signal.
 - A signal that was ignored when a client started, as under `nohup`, stays ignored.
 - A stream to a service counts as written out whole once the service's machine has taken every byte. Whether the service goes on to read them can't be seen.

@@ -40,6 +40,8 @@ It's a break when the relay's connection closes, is reset, gets `busy` or `repla
 
 A client says `quit` when it gets SIGINT, SIGTERM or SIGHUP, and when its input, its output or its service's connection fails. It only tries on a connection that has already resumed, and for at most 2 s. Then it ends by that signal or with 1, and resets its service's connection. The other client writes out what the relay had already taken, and exits with 1 and `abandoned`. If the `quit` doesn't get through, the session waits and expires.
 
+After `abandoned` or `expired`, a client doesn't reset its service's connection until the service's machine has every byte that the relay took. It waits for a stalled service as it does for a stalled reader, unless it gets a signal or that connection fails.
+
 | Exit code | Meaning |
 |-|-|
 | 0 | Both streams were written out whole. Only this shows that what came on standard output is complete. |
@@ -148,7 +150,7 @@ These are proved of a client's record of the two streams:
 - Each `ack` that it makes has the position that it counts as written out.
 - The client only succeeds after reading `done`, with its own end marker counted as sent, and all of the other stream counted as written out.
 
-It's only tested that the record matches what the client really reads and writes: that each piece of input and each `data` reaches the record once and unchanged, that what counts as written out really was, and that the client resumes from there. With `--to`, only the end marker waits until the service's machine has everything. Bytes count as written out once they're queued, so a stream that's cut short can lose its last ones (see REVIEWS.md).
+It's only tested that the record matches what the client really reads and writes: that each piece of input and each `data` reaches the record once and unchanged, that what counts as written out really was, and that the client resumes from there. With `--to`, bytes count as written out once they're queued. It's only tested that the service's machine has them all before the end marker counts, and before the reset that follows `abandoned` or `expired`.
 
 The proofs take the language's libraries on trust, and don't follow bytes from one socket to the other. These are only tested:
 - Reading the options, which lines are accepted, the size on a `data` line, how tokens are spelled, and sending errors and the answers to `open`, `join` and `resume`.

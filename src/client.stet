@@ -73,6 +73,15 @@ fn run_tasks(take end: Caller, service: net.ConnId?) {
       () => end.call(),
       () => local.read_input(service),
       () => local.write_output(service),
-    )
+    ) catch Refusal(refusal) {
+      // The relay lets a session go once its bytes are acknowledged, which for a service is when
+      // they're queued. A reset would throw that queue away.
+      is_gone = refusal is :abandoned | :expired | :unknown_token
+      if is_gone and not Pipe.has_output() and service is some(socket) and not local.flush(socket) {
+        fail error.other("the relay said {refusal.name}, and the service's connection failed")
+      }
+
+      fail refusal
+    }
   }
 }

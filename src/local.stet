@@ -99,6 +99,20 @@ fn write_segment(service: net.ConnId?, segment: Segment, is_delivered: Bool) {
   }
 }
 
+// Waits for as long as it takes the service's machine to get what's queued for it, once the other
+// tasks have ended. Returns false if the connection breaks first, or the task is canceled.
+pub fn flush(service: net.Conn) -> Bool {
+  Net.unacked_bytes(service) == 0
+    or tasks.cancel_when(() => await_delivery(service, () => false), () => discard_input(service))
+}
+
+// A service may not read until it has written. This runs until it's canceled.
+fn discard_input(service: net.Conn) {
+  var bytes = List<u8>()
+  while Net.read(service, edit bytes, max_data_size) is :ok(_) { bytes.clear() }
+  _ = tasks.sleep(forever)
+}
+
 // Returns true once the service's machine has all that was written, or false if the connection
 // breaks, the task is canceled or `should_stop` holds first. A write succeeds even if the service
 // has gone, and only the reset that follows shows it.

@@ -181,6 +181,64 @@ test "a client dials again at once, and then with waits that grow to at most 2 s
   })
 }
 
+const sign_in_page = "HTTP/1.1 400 Bad Request\r\n"
+
+// Answers the next dial, and waits for the client to hang up.
+fn answer_dial(listener: net.Conn, answer: [u8]) {
+  :ok(caller) = tasks.limit_waits(3s, () => Net.accept(listener)) else return
+  _ = caller.next()
+  _ = Net.write(caller, answer)
+  _ = read_to_end(caller)
+}
+
+// Bob has Ann's `a`, and then his connection is cut.
+fn cut_bob_off(bobs_flags: Str) -> (HostProcess, HostProcess) {
+  var ends = List<HostProcess>()
+  with_proxy(9002, :healthy, () => {
+    (ann, bob) = start_pair(relay_address, "127.0.0.1:9002 {bobs_flags}")
+    ann.type_text("a")
+    bob.close_input()
+    expect becomes_true(1s, () => bob.stdout() == "a")
+    ends = [ann, bob]
+  })
+
+  (ends[0], ends[1])
+}
+
+test "a sign-in page, or an overlong line, is only a failed dial" {
+  with_relay([], () => {
+    (ann, bob) = cut_bob_off("")
+    listener = stage.listen(9002)
+    answer_dial(listener, sign_in_page)
+    answer_dial(listener, "x".repeat(999))
+    Net.close(listener)
+    with_proxy(9002, :healthy, () => {
+      send_all(ann, "b")
+      expect_success(bob, "ab")
+      expect_success(ann, "")
+      expect bob.stderr() == "reconnecting to the relay\nreconnected to the relay\n"
+    })
+  })
+}
+
+test "a client gives up on a sign-in page at --give-up, or at once on its first connection" {
+  with_relay([], () => {
+    (_, bob) = cut_bob_off("--give-up 3s")
+    listener = stage.listen(9002)
+    tasks.cancel_when(
+      () => {
+        expect bob.wait_for_exit(2900ms) is none
+        expect bob.wait_for_exit(500ms) == 1
+        expect bob.stderr().contains("gave up") and not bob.stderr().contains("Bad Request")
+        expect start_command("open 127.0.0.1:9002").wait_for_exit(100ms) == 1
+      },
+      () => while not tasks.is_canceled() {
+        answer_dial(listener, sign_in_page) catch _ {}
+      },
+    )
+  })
+}
+
 // What a relay sends in place of a reply, and the reason that the client then gives.
 const fatal_replies: [(Str, Str, Str)] = [
   ("joined", "joined secret secret\n", "isn't part of the protocol"),

@@ -239,6 +239,32 @@ test "a client gives up on a sign-in page at --give-up, or at once on its first 
   })
 }
 
+type Count = Int where 0 <= it <= 2
+
+// No line of the protocol has an `é`, however it starts.
+test "junk only ends a client on its first connection, or once that one has resumed" (
+  joins: Bool,
+  earlier_dials: Count,
+  good_replies: Count,
+  start: List<u8>,
+  is_overlong: Bool,
+) {
+  with_relay([], () => {
+    listener = stage.listen(9000)
+    client = start_command(if joins { "join 127.0.0.1:9000 1-zz" } else { "open 127.0.0.1:9000" })
+    for _ in 0..earlier_dials { _ = Net.accept(listener) }
+
+    replies = [if joins { "joined token\n" } else { "opened token 1-zz\n" }, "resumed 0 16384\n"]
+    ending = if is_overlong { "é".repeat(100) } else { "é\r\n" }
+    answer_dial(listener, concat([replies[..good_replies].join(""), start.cut('\n').0, ending]))
+
+    is_fatal = earlier_dials == 0 or good_replies == 2
+    expect (tasks.limit_waits(3s, () => Net.accept(listener)) is :timed_out) == is_fatal
+    expect client.exit_code() == if is_fatal { 1 } else { none }
+    expect not client.stderr().contains("é")
+  })
+}
+
 // What a relay sends in place of a reply, and the reason that the client then gives.
 const fatal_replies: [(Str, Str, Str)] = [
   ("joined", "joined secret secret\n", "isn't part of the protocol"),
@@ -260,6 +286,15 @@ test "any other error, or a reply that the protocol rules out, ends a client" {
     expect bob.wait_for_exit(1s) == 1 and bob.stdout() == ""
     expect bob.stderr().contains(reason) and not bob.stderr().contains("secret")
     expect ann.wait_for_exit(5s) is none
+  })
+}
+
+test "on a later connection too, a line of the protocol can end a client" {
+  (reply, reason) = each(("done\n", "out of turn"), ("error unknown_token\n", "unknown_token"))
+  with_relay([], () => {
+    (_, bob) = cut_bob_off("")
+    answer_dial(stage.listen(9002), reply)
+    expect bob.wait_for_exit(1s) == 1 and bob.stderr().contains(reason)
   })
 }
 

@@ -38,6 +38,8 @@ An invitation is good for one ssh connection. Use it within sshd's `LoginGraceTi
 
 It's a break when the relay's connection closes, is reset, gets `busy` or `replaced`, or is silent for 15 s despite pings. The client dials again at once, and then with growing waits of at most 2 s. It prints a `reconnecting` line for each outage, and a `reconnected` line when that's over. It gives up when one outage lasts `--give-up`, which is at least 1s, and 1h by default.
 
+On any connection but a client's first, an answer before `resumed` that's overlong, or isn't a line of the protocol, only counts as a failed dial. So a new network's sign-in page doesn't end a session.
+
 A client says `quit` when it gets SIGINT, SIGTERM or SIGHUP, and when its input, its output or its service's connection fails. It only tries on a connection that has already resumed, and for at most 2 s. Then it ends by that signal or with 1, and resets its service's connection. The other client writes out what the relay had already taken, and exits with 1 and `abandoned`. If the `quit` doesn't get through, the session waits and expires.
 
 After `abandoned` or `expired`, a client doesn't reset its service's connection until the service's machine has every byte that the relay took. It waits for a stalled service as it does for a stalled reader, unless it gets a signal or that connection fails.

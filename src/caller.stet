@@ -6,7 +6,7 @@ import net
 import settings { Peer }
 import tasks
 import ./link { Break, Link }
-import ./wire { Word }
+import ./wire { Violation, Word }
 import ./pipe { Pipe }
 
 const first_wait = 50ms
@@ -63,9 +63,10 @@ fn Caller.keep_dialing(edit self) -> Link? {
   }
 }
 
+// Something else may answer in the relay's place, such as a new network's sign-in page.
 fn Caller.dial(edit self) -> Link? {
   :ok(socket) = Net.connect(@relay.host, @relay.port) else return none
-  @resume_on(socket)
+  @resume_on(socket) catch Violation.bad_line { none }
 }
 
 // Returns none if the connection breaks first.

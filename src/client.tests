@@ -149,6 +149,24 @@ test "a connection that goes silent is replaced, and an idle one isn't" {
   })
 }
 
+// Ann's uplink is slow from `delay` on.
+fn with_slow_uplink(speed: Size, delay: Duration, scenario: fn(HostProcess, HostProcess)) {
+  with_relay([], () => with_proxy(9001, :slow(speed, Clock.monotonic() + delay), () => {
+    (ann, bob) = start_pair("127.0.0.1:9001", relay_address)
+    scenario(ann, bob)
+  }))
+}
+
+test "a very slow uplink delivers a stream" {
+  (speed, size, time) = each((1000, 20_000, 70s), (200, 5000, 80s))
+  with_slow_uplink(speed, 0s, (ann, bob) => {
+    send_all(ann, noise(1, size))
+    bob.close_input()
+    expect becomes_true(time, () => ann.exit_code() == 0 and bob.exit_code() == 0)
+    expect bob.stdout_bytes() == noise(1, size) and notices(ann).is_empty()
+  })
+}
+
 test "a client gives up when an outage has lasted --give-up, though its input is open" {
   with_relay([], () => {
     doomed = start_command("--listen 127.0.0.1:9000")

@@ -12,6 +12,8 @@ pub type Fault =
   | silent_at(text: Text)
   // Every connection is cut after a random count of bytes, in both directions together.
   | cut_within(most: Size, seed: Int)
+  // From `starts` on, the client's bytes pass at `speed` a second. The relay's pass at once.
+  | slow(speed: Size, starts: MonotonicTime)
 
 pub fn with_proxy(port: net.Port, fault: Fault, scenario: fn()) {
   tasks.cancel_when(scenario, () => main_host().run_function(() => serve(port, fault)))
@@ -19,6 +21,7 @@ pub fn with_proxy(port: net.Port, fault: Fault, scenario: fn()) {
 
 fn serve(port: net.Port, take first_fault: Fault) {
   :ok(listener) = Net.listen("127.0.0.1", port) else panic("the proxy can't listen")
+  if first_fault is :slow(speed, starts) { return serve_slowly(listener, speed, starts) }
   var fault = first_fault, silent = List<net.Conn>()
   var rng = random.new(if fault is :cut_within(_, seed) { seed } else { 0 })
   while Net.accept(listener) is :ok(caller) {
@@ -54,9 +57,41 @@ fn forward(caller: net.Conn, relay: net.Conn, fault: Fault, budget: Int) -> Bool
   false
 }
 
-fn read_some(from: net.Conn) -> List<u8> {
+// What's still on its way is lost when the client dials again.
+fn serve_slowly(listener: net.Conn, speed: Size, starts: MonotonicTime) {
+  var next = Net.accept(listener)
+  while replace(edit next, :closed) is :ok(caller) {
+    :ok(relay) = Net.connect("127.0.0.1", 8090) else return
+    next = tasks.cancel_when(
+      () => Net.accept(listener),
+      () => {
+        _ = tasks.race(() => trickle(caller, relay, speed, starts), () => pour(relay, caller))
+        Net.close(caller)
+        _ = tasks.sleep(forever)
+      },
+    )
+  }
+}
+
+fn trickle(from: net.Conn, to: net.Conn, speed: Size, starts: MonotonicTime) {
+  loop {
+    is_slow = Clock.monotonic() >= starts
+    bytes = read_some(from, if is_slow { speed / 10 } else { 65_536 })
+    if is_slow { _ = tasks.sleep(1s * bytes.size / speed) }
+    if bytes.is_empty() or Net.write(to, bytes) is not :sent { return }
+  }
+}
+
+fn pour(from: net.Conn, to: net.Conn) {
+  loop {
+    bytes = read_some(from)
+    if bytes.is_empty() or Net.write(to, bytes) is not :sent { return }
+  }
+}
+
+fn read_some(from: net.Conn, most: Size = 65_536) -> List<u8> {
   var bytes = List<u8>()
-  _ = Net.read(from, edit bytes, 65_536)
+  _ = Net.read(from, edit bytes, most)
   bytes
 }
 

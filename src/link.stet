@@ -7,7 +7,6 @@ import ./wire { ReplyLine, Violation, Word, max_line_size }
 
 const max_silence = 15s
 const ping_interval = 5s
-const max_write_stall = 30s
 const max_bye_time = 1s
 pub const max_quit_time = 2s
 
@@ -87,7 +86,9 @@ fn write_messages(socket: net.Conn) -> List<u8> {
     next: wire.Message? = if until_ping <= 0s { :ping } else { Pipe.next_message() }
     if next is some(message) {
       bytes = wire.encode_message(message)
-      (outcome, count) = net.write_counted(socket, bytes, max_write_stall)
+
+      // A slow link can seem to take nothing for minutes, so only a read decides that it's dead.
+      (outcome, count) = net.write_counted(socket, bytes, forever)
       if outcome is not :sent {
         return if count > 0 { bytes[count..] } else { [] }
       }

@@ -1,6 +1,7 @@
 // Both streams at a client. Its input, its output and its link to the relay share them.
 import tasks
 import ./download { Download }
+import ./pace { Pace }
 import ./stream { Segment }
 import ./upload { Upload }
 import ./wire { Message, Progress, Violation }
@@ -24,12 +25,12 @@ pub shared port Pipe = Streams {
   is_complete,
 }
 
-pub type Streams { upload: Upload = Upload(), download: Download = Download() }
+pub type Streams { upload: Upload = Upload(), download: Download = Download(), pace: Pace }
   claim every method except [add_input] { @upload.history() == (old @upload).history() }
   claim every method except [end_input] { @upload.is_ended == old @upload.is_ended }
   claim every method except [mark_written] { @download.written == old @download.written }
 
-pub fn Streams.new() -> Streams { Streams {} }
+pub fn Streams.new() -> Streams { Streams { pace: Pace(0, Clock.monotonic()) } }
 
 pub fn Streams.has_room_for_input(self) -> Bool { @upload.has_room() }
 
@@ -57,11 +58,13 @@ pub fn Streams.resume_download(edit self) -> Size { @download.resume() }
 
 pub fn Streams.resume_upload(edit self, progress: Progress) fails Violation {
   @upload.resume(progress)
+  @pace = Pace(progress.received, Clock.monotonic())
   changes.wake_all()
 }
 
 pub fn Streams.acknowledge(edit self, progress: Progress) fails Violation {
   @upload.acknowledge(progress)
+  @pace.acknowledge(progress.received, Clock.monotonic())
   changes.wake_all()
 }
 
@@ -86,7 +89,7 @@ pub fn Streams.next_message(edit self) -> Message? {
 
   if @download.next_ack() is some(position) { return :ack(position) }
   if @upload.next_want() is some(position) { return :want(position) }
-  :segment(try @upload.next_segment())
+  :segment(try @upload.next_segment(@pace.segment_size()))
 }
 
 // Whether this end has done all that has to come before `done`.

@@ -2,14 +2,12 @@
 must not panic
 
 import ./backlog { Backlog, max_position }
+import ./pace { SegmentSize }
 import ./stream { Segment }
 import ./wire { Progress, Violation }
 
 // This is twice what a default relay lends a stream, so there's more to ask for while that's sent.
 const read_ahead = 16 << 20
-
-// The relay only takes and answers whole messages, so small ones suit a slow or breaking link.
-const segment_size = 16 << 10
 
 pub type Upload {
   backlog: Backlog = Backlog(),
@@ -60,7 +58,7 @@ pub fn Upload.is_sent(self) -> Bool {
 }
 
 // Returns what the relay is to be sent next, and moves past it.
-pub fn Upload.next_segment(edit self) -> Segment? {
+pub fn Upload.next_segment(edit self, size: SegmentSize) -> Segment? {
   claim match result {
     some(:data(at, bytes)) =>
       at == old @cursor < @cursor <= @limit and bytes == @history()[at..@cursor]
@@ -71,7 +69,7 @@ pub fn Upload.next_segment(edit self) -> Segment? {
 
   at = @cursor
   is_at_marker = @is_ended and at == @backlog.end
-  next = if is_at_marker { at + 1 } else { min(at + segment_size, min(@backlog.end, @limit)) }
+  next = if is_at_marker { at + 1 } else { min(at + size, min(@backlog.end, @limit)) }
   if next <= at { return none }
   @cursor = next
   @furthest = max(@furthest, next)

@@ -3,8 +3,8 @@ fn paused() -> Upload {
   var upload = Upload()
   expect upload.append("hello")
   upload.resume(Progress { received: 0, limit: 3 })
-  expect upload.next_segment() == :data(0, "hel")
-  expect upload.next_segment() is none
+  expect upload.next_segment(9) == :data(0, "hel")
+  expect upload.next_segment(9) is none
   upload
 }
 
@@ -13,11 +13,11 @@ test "an upload asks once for the room that it lacks, and its end marker needs n
   expect upload.next_want() == 5
   expect upload.next_want() is none
   upload.acknowledge(Progress { received: 3, limit: 5 })
-  expect upload.next_segment() == :data(3, "lo")
-  expect upload.next_segment() is none
+  expect upload.next_segment(9) == :data(3, "lo")
+  expect upload.next_segment(9) is none
   upload.end()
   expect not upload.is_sent()
-  expect upload.next_segment() == :end(5)
+  expect upload.next_segment(9) == :end(5)
   expect upload.is_sent()
 }
 
@@ -26,7 +26,7 @@ test "after a resume, an upload asks again and sends what the relay lacks" {
   expect upload.next_want() == 5
   upload.resume(Progress { received: 1, limit: 4 })
   expect upload.next_want() == 5
-  expect upload.next_segment() == :data(1, "ell")
+  expect upload.next_segment(9) == :data(1, "ell")
 }
 
 test "the relay can't forget bytes, have unsent ones, or lower a connection's limit" {

@@ -49,6 +49,9 @@ None.
 - The memory check at startup counts all of `--memory-mib`, but only the sessions that fit.
 - A stream can carry 2^55 bytes, where its limit stops rising.
 - A client's outage runs from when it notices the break until it gets `resumed`. A first connection that's accepted and then breaks starts one too.
+- If a fast uplink drops to about a kilobyte a second or less, that may count as one break, and the next connection adapts to it.
+- While the relay is far behind with a client's small writes, the client gathers further ones for up to half a second.
+- On a slow uplink, a client's `ack` and `quit` wait behind the bytes that it has already sent.
 - An invitation that isn't one word of visible ASCII is a bad command line. The relay judges any other.
 - A client never prints a line of the relay's that it can't read, since a token may be in it.
 - A client that fails doesn't wait to write out the bytes that it still holds.

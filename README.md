@@ -40,6 +40,8 @@ It's a break when the relay's connection closes, is reset, gets `busy` or `repla
 
 On any connection but a client's first, an answer before `resumed` that's overlong, or isn't a line of the protocol, only counts as a failed dial. So a new network's sign-in page doesn't end a session.
 
+An uplink has to pass at least 200 bytes a second. One that steadily does delivers the stream at half of its speed or better, after a start of at most 30 s. A slower one may look silent, and deliver nothing.
+
 A client says `quit` when it gets SIGINT, SIGTERM or SIGHUP, and when its input, its output or its service's connection fails. It only tries on a connection that has already resumed, and for at most 2 s. Then it ends by that signal or with 1, and resets its service's connection. The other client writes out what the relay had already taken, and exits with 1 and `abandoned`. If the `quit` doesn't get through, the session waits and expires.
 
 After `abandoned` or `expired`, a client doesn't reset its service's connection until the service's machine has every byte that the relay took. It waits for a stalled service as it does for a stalled reader, unless it gets a signal or that connection fails.
@@ -160,7 +162,7 @@ The proofs take the language's libraries on trust, and don't follow bytes from o
 - That a connection wakes and gets the replies that it's due, that an ended connection counts as a drop, and so that streams keep moving and a close does finish.
 - That a connection which ends or is replaced gives up its place, and that closing one frees it in time for a newcomer. So it's tested, and not proved, that a crowd can't keep a caller out.
 - That expiry is checked every second, the timeouts, and shutdown.
-- A client's reading and writing of lines and bytes, and so that two clients and a relay together deliver a stream. Also its reconnecting, pings, messages, exit codes and memory, signals, when it says `quit`, and resetting a service.
+- A client's reading and writing of lines and bytes, and so that two clients and a relay together deliver a stream. Also its reconnecting, pings, speed on a slow uplink, messages, exit codes and memory, signals, when it says `quit`, and resetting a service.
 - That a full relay's sessions fit the memory that's checked at startup, whatever they carried before.
 
 Nothing checks that comparing tokens takes constant time. Whether the process has the memory that the options ask for is checked when it starts.
@@ -170,7 +172,7 @@ The process's whole memory has only been measured by hand. With the default 256 
 ## The code
 In src/, each of these builds on the one before: `backlog` keeps bytes by position, `stream` is one direction, `session` is two ends, and `relay` has all the sessions and the pool. `rules` says what each request does to a session, for the claims alone, so a change to the protocol goes there too. `lobby` decides which connection gives way, `wire` has the lines, and `talk` serves a connection. On real sockets, test/run.stet has a whole client, test/cut_off.stet ends connections in the middle of a write, and test/crowd.stet uses up the connections.
 
-In a client, `upload` and `download` are the two directions, and `pipe` shares them among its tasks. `local` is the input and output, `link` is one connection to the relay, `caller` reconnects, and `client` has the commands. src/client.tests runs clients and a relay through a faulty proxy, and test/clients.py runs the built ones at full size.
+In a client, `upload` and `download` are the two directions, and `pipe` shares them among its tasks. `pace` fits its writes to a slow uplink, `local` is the input and output, `link` is one connection to the relay, `caller` reconnects, and `client` has the commands. src/client.tests runs clients and a relay through a faulty proxy, and test/clients.py runs the built ones at full size.
 
 The gate leaves out slow/silence.stet, which takes a minute. Run it after a change to how `talk` reads:
 
@@ -183,3 +185,5 @@ It also leaves out slow/stall.sh, which takes four minutes. Run it after a chang
 And it leaves out slow/delay.py, which takes two minutes. Run it after a change to `local`:
 
     stet build && PROGRAM=tmp/main PORT=9000 slow/delay.py
+
+Run slow/uplink.py in the same way after a change to `pace` or `link`. It takes a minute and a half.

@@ -224,6 +224,18 @@ test "so is one that was fast until now" {
   })
 }
 
+test "a fast link never holds back a byte, however many come one at a time" {
+  with_relay([], () => {
+    (ann, bob) = start_pair(relay_address, relay_address)
+    wait(1s)
+    for count in 1..=100 {
+      for end in [ann, bob] { end.type_text("x") }
+      _ = tasks.sleep(20ms)
+      for end in [ann, bob] { expect end.stdout().size == count }
+    }
+  })
+}
+
 test "a client gives up when an outage has lasted --give-up, though its input is open" {
   with_relay([], () => {
     doomed = start_command("--listen 127.0.0.1:9000")

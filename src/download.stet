@@ -153,6 +153,9 @@ pub fn Download.is_next(self, segment: Segment) -> Bool {
   }
 }
 
+// How many positions have been written out since the last `ack`.
+pub fn Download.unacked_size(self) -> Int { @written - @acked }
+
 // Returns the position to acknowledge, if the relay hasn't been told it.
 pub fn Download.next_ack(edit self) -> Size? {
   claim if result is some(position) { position == @written }

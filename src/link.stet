@@ -66,7 +66,7 @@ pub fn Link.carry(edit self) {
   @sign_off(unsent, :bye, max_bye_time)
 }
 
-// Sends a last message, even if the task is canceled. The rest of an interrupted one has to go
+// Sends a last message, even if the task is canceled. The rest of an interrupted write has to go
 // first.
 fn Link.sign_off(edit self, unsent: [u8], message: wire.Message, max_time: Duration) {
   tasks.uncanceled(max_time, () => {
@@ -78,25 +78,27 @@ fn Link.sign_off(edit self, unsent: [u8], message: wire.Message, max_time: Durat
 }
 
 // Pings go out even among other messages, since the relay doesn't answer an `ack` or a `want`.
-// Returns the rest of the last message, if only part of that was written.
+// Returns the rest of the last write, if only part of that was written.
 fn write_messages(socket: net.Conn) -> List<u8> {
   var ping_at = Clock.monotonic() + ping_interval
   while tasks.yield_now() and not Pipe.needs_replay() {
+    // The pause is read first, in case it ends just after it has held something back.
     until_ping = ping_at - Clock.monotonic()
-    next: wire.Message? = if until_ping <= 0s { :ping } else { Pipe.next_message() }
-    if next is some(message) {
-      bytes = wire.encode_message(message)
-
-      // A slow link can seem to take nothing for minutes, so only a read decides that it's dead.
-      (outcome, count) = net.write_counted(socket, bytes, forever)
-      if outcome is not :sent {
-        return if count > 0 { bytes[count..] } else { [] }
-      }
-
-      if message is :ping { ping_at = Clock.monotonic() + ping_interval }
-    } else {
-      _ = pipe.changes.wait(until_ping)
+    idle_time = min(until_ping, Pipe.pause_left() else forever)
+    messages: List<wire.Message> = if until_ping <= 0s { [:ping] } else { Pipe.next_messages() }
+    if messages.is_empty() {
+      _ = pipe.changes.wait(idle_time)
+      continue
     }
+
+    // A slow link can seem to take nothing for minutes, so only a read decides that it's dead.
+    bytes = messages.flat_map(wire.encode_message)
+    (outcome, count) = net.write_counted(socket, bytes, forever)
+    if outcome is not :sent {
+      return if count > 0 { bytes[count..] } else { [] }
+    }
+
+    if messages is [.., :ping] { ping_at = Clock.monotonic() + ping_interval }
   }
 
   []

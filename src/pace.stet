@@ -1,7 +1,6 @@
 // How a client fits its writes to one connection, whose uplink may pass only 200 bytes a second.
-import ./stream { max_data_size }
-
-pub type SegmentSize = Int where 1 <= it <= max_data_size
+import ./download { Download }
+import ./upload { SegmentSize, Upload }
 
 // The relay only takes and answers whole messages, so each has to get through well within the
 // silence that counts as a break. A slow link's takes about 5 s at most, but costs the relay more.
@@ -12,18 +11,58 @@ const fast_segment_size = 16 << 10
 // too much later, that's a break, and the next connection starts again.
 const fast_time = 4s
 
+// A write is worth its lines if it has this many of the stream's bytes, or if it moves an `ack` or
+// a `want` this far. Any other is small, and those could fill a slow link by themselves.
+const worthwhile_bytes = 256
+const worthwhile_step = 256 << 10
+
+// So once this many may still be on their way, each further one waits for a pause, and gathers what
+// comes meanwhile. A ping asks whether they've arrived, early enough that a fast link doesn't wait.
+const max_small_writes = 32
+const small_write_pause = 500ms
+
+// A ping that followed this much of the stream, and this many small writes.
+data Probe { position: Size, small_writes: Int }
+
 pub type Pace {
   is_fast: Bool = false,
   timed_from: Size,  // The position from which the link's speed is being timed.
   timed_since: MonotonicTime,
+  small_writes: Int = 0,  // Those that aren't known to have arrived.
+  last_small_write: MonotonicTime,
+  probe: Probe? = none,
 }
 
 pub fn Pace.new(received: Size, now: MonotonicTime) -> Pace {
-  Pace { timed_from: received, timed_since: now }
+  Pace { timed_from: received, timed_since: now, last_small_write: now }
 }
 
 pub fn Pace.segment_size(self) -> SegmentSize {
   if @is_fast { fast_segment_size } else { slow_segment_size }
+}
+
+// Whether the next write would be small. One that finishes a stream never is.
+pub fn is_small_write(upload: Upload, download: Download) -> Bool {
+  upload.ready_size() < worthwhile_bytes
+    and max(upload.unasked_size(), download.unacked_size()) < worthwhile_step
+    and not upload.can_finish()
+    and not (download.is_written() and download.unacked_size() > 0)
+}
+
+// How long a small write has to wait, if it does.
+pub fn Pace.pause_left(self, now: MonotonicTime) -> Duration? {
+  left = @last_small_write + small_write_pause - now
+  if @small_writes >= max_small_writes and left > 0s { left } else { none }
+}
+
+// Counts a small write, after which the stream has been sent up to `position`. Returns true if a
+// ping has to follow it.
+pub fn Pace.count_small_write(edit self, position: Size, now: MonotonicTime) -> Bool {
+  @small_writes += 1
+  @last_small_write = now
+  if @probe is not none or @small_writes < max_small_writes / 2 { return false }
+  @probe = Probe { position, small_writes: @small_writes }
+  true
 }
 
 // Takes the position in an `ack` from the relay.
@@ -34,4 +73,10 @@ pub fn Pace.acknowledge(edit self, received: Size, now: MonotonicTime) {
   }
 
   if received - @timed_from >= fast_segment_size { @is_fast = true }
+
+  // This may answer something earlier than the ping, but nothing earlier than the stream's bytes.
+  if @probe is some(probe) and received >= probe.position {
+    @small_writes -= probe.small_writes
+    @probe = none
+  }
 }

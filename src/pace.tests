@@ -9,3 +9,17 @@ test "segments are small until the relay has taken 16 KiB within 4 s" {
   pace.acknowledge(400_000, start + 61s)
   expect pace.segment_size() == 16_384
 }
+
+test "small writes only pause while the relay is behind with them" {
+  now = Clock.monotonic()
+  var pace = Pace(0, now)
+  for position in 1..=32 {
+    expect pace.pause_left(now) is none
+    expect pace.count_small_write(position, now) == (position == 16)
+  }
+
+  pace.acknowledge(15, now)
+  expect pace.pause_left(now) == 500ms and pace.pause_left(now + 500ms) is none
+  pace.acknowledge(16, now)
+  expect pace.pause_left(now) is none
+}

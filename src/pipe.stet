@@ -21,7 +21,8 @@ pub shared port Pipe = Streams {
   should_read_on,
   receive,
   needs_replay,
-  next_message,
+  next_messages,
+  pause_left,
   is_complete,
 }
 
@@ -80,17 +81,37 @@ pub fn Streams.receive(edit self, segment: Segment) fails Violation {
   changes.wake_all()
 }
 
-// Bytes go last, so that a long upload doesn't hold up the download or its own request for room.
-pub fn Streams.next_message(edit self) -> Message? {
-  claim if result is some(:ack(position)) { position == @download.written }
-  claim if result is some(:want(position)) { position == @upload.history().size }
-  claim if result is some(:segment(:data(at, bytes))) { appears_at(@upload.history(), bytes, at) }
-  claim if result is some(:segment(:end(at))) { @upload.is_ended and at == @upload.history().size }
+// Returns what to send in the next write. Bytes go last, so that a long upload doesn't hold up the
+// download or its own request for room.
+pub fn Streams.next_messages(edit self) -> List<Message> {
+  claim every message in result {
+    match message {
+      :ack(position) => position == @download.written
+      :want(position) => position == @upload.history().size
+      :segment(:data(at, bytes)) => appears_at(@upload.history(), bytes, at)
+      :segment(:end(at)) => @upload.is_ended and at == @upload.history().size
+      else => message is :ping
+    }
+  }
 
-  if @download.next_ack() is some(position) { return :ack(position) }
-  if @upload.next_want() is some(position) { return :want(position) }
-  :segment(try @upload.next_segment(@pace.segment_size()))
+  is_small = pace.is_small_write(@upload, @download)
+  if is_small and @pause_left() is not none { return [] }
+
+  var messages = List<Message>()
+  if @download.next_ack() is some(position) { messages.push(:ack(position)) }
+  if @upload.next_want() is some(position) { messages.push(:want(position)) }
+  if @upload.next_segment(@pace.segment_size()) is some(part) { messages.push(:segment(part)) }
+  if is_small
+      and not messages.is_empty()
+      and @pace.count_small_write(@upload.cursor, Clock.monotonic()) {
+    messages.push(:ping)
+  }
+
+  messages
 }
+
+// How long a small write has to wait, if it does.
+pub fn Streams.pause_left(self) -> Duration? { @pace.pause_left(Clock.monotonic()) }
 
 // Whether this end has done all that has to come before `done`.
 pub fn Streams.is_complete(self) -> Bool {

@@ -2,12 +2,13 @@
 must not panic
 
 import ./backlog { Backlog, max_position }
-import ./pace { SegmentSize }
-import ./stream { Segment }
+import ./stream { Segment, max_data_size }
 import ./wire { Progress, Violation }
 
 // This is twice what a default relay lends a stream, so there's more to ask for while that's sent.
 const read_ahead = 16 << 20
+
+pub type SegmentSize = Int where 1 <= it <= max_data_size
 
 pub type Upload {
   backlog: Backlog = Backlog(),
@@ -57,6 +58,15 @@ pub fn Upload.is_sent(self) -> Bool {
   @cursor > @backlog.end
 }
 
+// How many bytes have room, and have yet to go out.
+pub fn Upload.ready_size(self) -> Int { max(min(@backlog.end, @limit) - @cursor, 0) }
+
+// How many bytes have no room, and haven't been asked for.
+pub fn Upload.unasked_size(self) -> Int { max(@backlog.end - max(@limit, @wanted), 0) }
+
+// Whether the end marker has yet to go out, and no byte before it lacks room.
+pub fn Upload.can_finish(self) -> Bool { @is_ended and @cursor <= @backlog.end <= @limit }
+
 // Returns what the relay is to be sent next, and moves past it.
 pub fn Upload.next_segment(edit self, size: SegmentSize) -> Segment? {
   claim match result {
@@ -80,7 +90,7 @@ pub fn Upload.next_segment(edit self, size: SegmentSize) -> Segment? {
 pub fn Upload.next_want(edit self) -> Size? {
   claim if result is some(position) { position == @history().size > @limit }
 
-  if @backlog.end <= max(@limit, @wanted) { return none }
+  if @unasked_size() == 0 { return none }
   @wanted = @backlog.end
   @wanted
 }

@@ -619,6 +619,72 @@ test "bytes for an end that has quit hold no room, and are never called done" {
   })
 }
 
+// Both ends have said `end 0`, and have got the other's.
+fn with_ended_streams(scenario: fn(Tokens)) {
+  with_relay(["--max-sessions", "1", "--max-absence", "20s"], () => {
+    tokens = connect_pair()
+    expect send("ann", "end 0\n") == "ack 1 {64 << 20}\n"
+    expect send("bob", "end 0\n") == "end 0\nack 1 {64 << 20}\n"
+    expect receive("ann") == "end 0\n"
+    scenario(tokens)
+    expect_freed(tokens)
+  })
+}
+
+test "a quit after an end has finished is like a bye, but the quitter can't return" {
+  with_ended_streams(tokens => {
+    (quitter, token, stayer) = each(("ann", tokens.ann, "bob"), ("bob", tokens.bob, "ann"))
+    _ = send(quitter, "ack 1\n")
+    quit(quitter)
+    expect send(stayer, "ack 1\n") == "done\n"
+    expect_error("back", "resume {token} 1\n", "unknown_token")
+    wait(30s)
+    expect_error("early", "open\n", "too_many_sessions")
+    match each("bye", "quit", "expiry") {
+      "bye" => expect write_bytes(stayer, "bye\n", 1s).is_closed()
+      "quit" => quit(stayer)
+      else => {
+        close(stayer)
+        wait(22s)
+      }
+    }
+  })
+}
+
+test "an end that was away at such a quit still gets done" {
+  with_ended_streams(tokens => {
+    if each(true, false) { _ = send("bob", "ack 1\n") }
+    close("bob")
+    _ = send("ann", "ack 1\n")
+    quit("ann")
+    expect send("bob", "resume {tokens.bob} 1\n") == "resumed 1 {64 << 20}\ndone\n"
+    _ = send("bob", "bye\n")
+  })
+}
+
+test "a quit before the other's end marker is acknowledged still abandons the session" {
+  with_relay(["--max-sessions", "1"], () => {
+    tokens = connect_pair()
+    has_ended_first = each(false, true)
+    if has_ended_first { _ = send("bob", "end 0\n") }
+    _ = send("ann", "end 0\nquit\n")
+    expect send("bob", "end 0\n") == "end 0\nack 1 {64 << 20}\n"
+    expect_error("bob", "ack 1\n", "abandoned")
+    expect_freed(tokens)
+  })
+}
+
+test "so does a quit before the quitter's own end marker" {
+  with_relay(["--max-sessions", "1"], () => {
+    tokens = connect_pair()
+    _ = send("bob", "end 0\n")
+    expect send("ann", "ack 1\n") == "end 0\n"
+    quit("ann")
+    expect_error("bob", "", "abandoned")
+    expect_freed(tokens)
+  })
+}
+
 test "a quit that a drop or silence cuts short counts for nothing" {
   with_relay([], () => {
     tokens = connect_pair()

@@ -252,6 +252,18 @@ def quits_with_a_stalled_reader():
         expect_abandoned(ann)
 
 
+def quits_after_finishing():
+    with relay():
+        ann, bob = start_pair(RELAY)
+        bob.stdin.close()
+        send_all(ann, [BLOCK])
+        time.sleep(1)
+        ann.terminate()
+        assert ann.wait(3) == -signal.SIGTERM
+        expect_blocks(bob.stdout, 1)
+        expect_success(bob)
+
+
 # The system reports a reset once. If a write gets that report, a read then looks like a clean end.
 def service_resets_under_a_write():
     with relay():
@@ -467,6 +479,7 @@ if __name__ == "__main__":
         quits_at(how)
     quits_under_a_write()
     quits_with_a_stalled_reader()
+    quits_after_finishing()
     service_resets_under_a_write()
     with relay():
         for size in 6, 15_000_000:

@@ -294,12 +294,19 @@ pub spec fn View.is_still_owed(self, now: MonotonicTime, max_absence: Duration) 
   }
 }
 
-// Whether the session is finished or given up, and each end has all that was sent to it, or has
-// quit. This doesn't go by `is_over`, so that it can judge that rule.
+// Whether this end is still there, and needs nothing more from the other to get `done`.
+spec fn Party.can_finish(self, other: Party) -> Bool {
+  @presence is :connected | :away(_) and @outgoing.is_delivered() and other.outgoing.is_ended
+}
+
+// Whether the session is finished or given up, each end has all that was sent to it or has quit,
+// and neither is kept from finishing. This doesn't go by `is_over`, so that it can judge that rule.
 pub spec fn View.can_go_harmlessly(self) -> Bool {
   (@is_done() or @me.presence is :quit or @peer.presence is :quit)
     and (@me.presence is :quit or @peer.outgoing.acked >= @peer.outgoing.size())
     and (@peer.presence is :quit or @me.outgoing.acked >= @me.outgoing.size())
+    and not @me.can_finish(@peer)
+    and not @peer.can_finish(@me)
 }
 
 pub spec fn View.keeps(self, was: View) -> Bool {

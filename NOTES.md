@@ -39,7 +39,7 @@ None.
 - An end that has never resumed counts as away from the moment of `open`.
 - A `quit` doesn't take back what the relay has acknowledged. So if I send a byte and quit before anyone joins, my invitation still works, and my session keeps its place for `--max-absence`. A connected receiver that has stalled keeps it for as long as it stalls.
 - Once an end has quit, its token gets `unknown_token`, even while its session waits for the other end. Bytes that are sent to it meanwhile are acknowledged and dropped.
-- An end that's away when a `quit` frees its session gets `unknown_token` on its return, and not `abandoned`.
+- An end that's away when a `quit` frees its session gets `unknown_token` on its return, and not `abandoned`. A `quit` that's like a `bye` doesn't free it.
 - No address has a cap on its connections, since the callers behind it may not be the same person.
 - A connection that the relay has already hung up on gives way before any other, even if its caller is still sending and may miss the `error` line.
 - One that gives way with `busy` may not get the answers to its last requests.

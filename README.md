@@ -42,7 +42,7 @@ On any connection but a client's first, an answer before `resumed` that's overlo
 
 An uplink has to pass at least 200 bytes a second. One that steadily does delivers the stream at half of its speed or better, after a start of at most 30 s. A slower one may look silent, and deliver nothing.
 
-A client says `quit` when it gets SIGINT, SIGTERM or SIGHUP, and when its input, its output or its service's connection fails. It only tries on a connection that has already resumed, and for at most 2 s. Then it ends by that signal or with 1, and resets its service's connection. The other client writes out what the relay had already taken, and exits with 1 and `abandoned`. If the `quit` doesn't get through, the session waits and expires.
+A client says `quit` when it gets SIGINT, SIGTERM or SIGHUP, and when its input, its output or its service's connection fails. It only tries on a connection that has already resumed, and for at most 2 s. Then it ends by that signal or with 1, and resets its service's connection. The other client writes out what the relay had already taken, and exits with 1 and `abandoned`, or with 0 if the quitter had sent and acknowledged everything. If the `quit` doesn't get through, the session waits and expires.
 
 After `abandoned` or `expired`, a client doesn't reset its service's connection until the service's machine has every byte that the relay took. It waits for a stalled service as it does for a stalled reader, unless it gets a signal or that connection fails.
 
@@ -114,9 +114,11 @@ Each message is a line, and a `data` line is followed by exactly SIZE raw bytes.
 
 A session expires when both ends have been away for `--max-absence`. It also expires when one has, and the other has acknowledged all that the relay took from it, including any end marker. So a download can outlast its sender. Absence counts from when an end left, and until the session expires, either end may resume.
 
-After a `quit`, the relay sends the other end `error abandoned` and frees the session, with its place and its memory. Its tokens and invitation then get `unknown_token`, which is also what an end that was away finds. A broken or silent connection is never taken for a `quit`, and a `quit` is never passed on as the end of a stream.
+After a `quit` that leaves either stream unfinished, the relay sends the other end `error abandoned` and frees the session, with its place and its memory. Its tokens and invitation then get `unknown_token`, which is also what an end that was away finds. A broken or silent connection is never taken for a `quit`, and a `quit` is never passed on as the end of a stream.
 
 A `quit` doesn't take back what the relay has acknowledged. If the other end has yet to acknowledge any of that, including an end marker, the session stays until it does, or quits too, or has been away for `--max-absence`. Until then it can join and resume as usual, and its own bytes are dropped. The quitter's token stops working at once.
+
+If the quitter had ended its stream, and had acknowledged all of the other's, including the end marker, the other end finishes as if that `quit` were a `bye`. It gets `done` once it has acknowledged everything, even if it was away, and never `abandoned`. The session stays until that end says `bye` or `quit`, or it expires.
 
 Half of the memory is divided into a reserve for every stream that `--max-sessions` allows, which is 16 KiB by default. The other half is a pool, where a sender that says `want` may borrow a 16th of what the others have left. Senders are paused by their limit, and not by leaving their sockets unread, because their acknowledgements still have to get through.
 
@@ -130,6 +132,7 @@ These are proved of the relay's whole state, for each request that a connection 
 - Every `open`, `join`, resume and message is accepted or refused as src/rules.stet and the session limits say, and a refused one changes nothing. An accepted one, or a drop, changes its own session only as those rules say, and no other session at all.
 - A session only goes when both ends have said `bye`, which needs both streams to be delivered, or after a `quit`, or when it expires. Each check for expiry removes exactly those that are due, and never drops a byte or an end marker unless its receiver has quit, or has been away for `--max-absence`.
 - An end only counts as having quit by its own `quit`, which ends neither stream. After a `quit`, the session goes as soon as the other end has acknowledged all that the quitter sent, or has quit too. If that end is still connected, the reason kept for it is `abandoned`.
+- The exception is an end whose own stream has been acknowledged whole, when the other stream has ended. No request frees its session until it has said `bye` or `quit`, so it's never told `abandoned`.
 - Unacknowledged bytes never exceed the memory that the relay was given. Every stream has room for its reserve at all times, whatever the others have borrowed, up to position 2^55. After each message, resume or drop, both ends of that session have their share of the pool.
 - Each message, resume, drop or expiry that changes a session asks for its connections to be woken.
 - Each token and invitation has at least 16 random bytes, drawn for it alone. A wrong one is refused with `unknown_token`, whatever the session holds. Sessions aren't hidden altogether: a token shows how many were opened before it, and a limit shows how much of the pool is in use.

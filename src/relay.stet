@@ -233,6 +233,7 @@ pub fn Relay.resume(
 
   edit session = @sessions.get(token.session) else fail :unknown_token
   seat = session.resume(token, position, connection)
+  prove if session.is_over() { session.seen_by(seat.side).can_go_harmlessly() }
   settle(edit session, edit @lent, @limits.pool())
   progress = session.report_progress(seat.side)
   @finish_request(seat.session)
@@ -280,6 +281,7 @@ pub fn Relay.handle(edit self, seat: Seat, message: Message) fails Refusal {
 
   edit session = @sessions.get(seat.session) else fail @why_unseated(seat)
   session.handle(seat, message)
+  prove if session.is_over() { session.seen_by(seat.side).can_go_harmlessly() }
   settle(edit session, edit @lent, @limits.pool())
   @finish_request(seat.session)
 }

@@ -45,13 +45,19 @@ pub spec fn View.is_done(self) -> Bool {
   @me.outgoing.is_delivered() and @peer.outgoing.is_delivered()
 }
 
-// Both ends have said `bye`, or both have quit, or one has quit and the other has acknowledged all
-// that it sent.
+// Each end has said `bye` or `quit`, or one has abandoned the session.
 pub spec fn View.is_over(self) -> Bool {
-  (@me.presence is :said_bye and @peer.presence is :said_bye)
-    or (@me.presence is :quit and @peer.presence is :quit)
-    or (@me.presence is :quit and @me.outgoing.acked == @me.outgoing.size())
-    or (@peer.presence is :quit and @peer.outgoing.acked == @peer.outgoing.size())
+  (@me.presence is :said_bye | :quit and @peer.presence is :said_bye | :quit)
+    or @me.has_abandoned(@peer)
+    or @peer.has_abandoned(@me)
+}
+
+// It has quit, and the other has acknowledged all that it sent. But a `quit` is like a `bye` if the
+// quitter had ended its stream, and had acknowledged all of the other's.
+spec fn Party.has_abandoned(self, other: Party) -> Bool {
+  @presence is :quit
+    and @outgoing.acked == @outgoing.size()
+    and not (@outgoing.is_ended and other.outgoing.is_delivered())
 }
 
 // Why a message on this connection is refused, or none if it has to be accepted.

@@ -288,10 +288,13 @@ pub fn Session.is_done(self) -> Bool {
 pub fn Session.is_over(self) -> Bool {
   claim result == @seen_by(:opener).is_over()
   claim if result { @is_done() or @ends.any(end => end.presence is :quit) }
+  claim if result {
+    every side: Side { @seen_by(side).can_go_harmlessly() }
+  }
 
-  @ends.all(end => end.presence is :said_bye)
-    or @ends.all(end => end.presence is :quit)
-    or @ends.any(end => end.presence is :quit and end.outgoing.is_acknowledged())
+  @ends.all(end => end.presence is :said_bye | :quit)
+    or (not @is_done()
+      and @ends.any(end => end.presence is :quit and end.outgoing.is_acknowledged()))
 }
 
 // The connection that's left in a session that's over or has expired, if there is one.

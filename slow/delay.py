@@ -10,14 +10,8 @@ import time
 from concurrent.futures import ThreadPoolExecutor
 
 sys.path.append(os.path.join(os.path.dirname(__file__), "../test"))
-from clients import (
-    expect_success,
-    forward_next,
-    joins_after_the_service_closed,
-    open_with_service,
-    relay,
-    start,
-)
+from clients import expect_success, relay, start
+from services import forward_next, joins_after_the_service_closed, open_with_service
 
 DELAY = 130
 

@@ -5,9 +5,7 @@ The program's path is in PROGRAM, and a free port is in PORT. STALL is how many 
 stalls for, which slow/stall.sh raises past every timeout.
 """
 import contextlib
-import fcntl
 import itertools
-import math
 import os
 import random
 import select
@@ -15,7 +13,6 @@ import signal
 import socket
 import struct
 import subprocess
-import termios
 import threading
 import time
 from concurrent.futures import ThreadPoolExecutor
@@ -64,12 +61,6 @@ def start_with_service():
         return ann, bob, listener.accept()[0]
 
 
-def open_with_service():
-    with socket.create_server(("127.0.0.1", 0)) as listener:
-        ann = start("open", RELAY, "--to", "%s:%d" % listener.getsockname())
-        return ann, ann.stderr.readline().split()[1], listener.accept()[0]
-
-
 def reset(service):
     service.setsockopt(socket.SOL_SOCKET, socket.SO_LINGER, struct.pack("ii", 1, 0))
     service.close()
@@ -110,17 +101,6 @@ def expect_reset(service):
     service.settimeout(5)
     with contextlib.suppress(ConnectionResetError):
         raise AssertionError(f"the service read {service.recv(9)}, and not a reset")
-
-
-def read_until_reset(service, pause=0):
-    service.settimeout(20)
-    taken = bytearray()
-    with contextlib.suppress(ConnectionResetError):
-        while piece := service.recv(16_384):
-            taken += piece
-            time.sleep(pause)
-        raise AssertionError("the service read an end, and not a reset")
-    return taken
 
 
 def expect_all(is_right, cases):
@@ -178,12 +158,6 @@ def forward(caller, budget):
                 return
             (far if source is caller else caller).sendall(piece)
             budget -= len(piece)
-
-
-def forward_next(listener):
-    caller = listener.accept()[0]
-    in_background(forward, caller, math.inf)
-    return caller
 
 
 def many_cuts():
@@ -280,157 +254,6 @@ def service_resets_under_a_write():
         expect_reset(anns_service)
 
 
-# A machine forgets a connection a while after its service has closed it, and then answers a
-# keepalive probe with a reset. This takes a second, and slow/delay.py waits for the real thing.
-def close_and_forget(service):
-    service.shutdown(socket.SHUT_WR)
-    while fcntl.ioctl(service, termios.TIOCOUTQ, bytes(4)) != bytes(4):
-        time.sleep(0.01)
-    time.sleep(1)
-    reset(service)
-
-
-def joins_after_the_service_closed(size, close):
-    ann, invitation, service = open_with_service()
-    answer = os.urandom(size)
-    service.sendall(answer)
-    close(service)
-    bob = start("join", RELAY, invitation, stdin=subprocess.DEVNULL)
-    output = bob.stdout.read()
-    assert output == answer, f"Bob got {len(output)} of {size} bytes"
-    expect_success(ann, bob)
-
-
-def sends_after_the_service_closed():
-    with relay():
-        ann, invitation, service = open_with_service()
-        bob = start("join", RELAY, invitation)
-        service.sendall(b"hi")
-        service.close()
-        assert bob.stdout.read(2) == b"hi"
-        time.sleep(1)
-        send_all(bob, [b"x"])
-        assert ann.wait(5) == 1 and b"service" in ann.stderr.read()
-        expect_abandoned(bob)
-
-
-# Whatever a service has exchanged, how it ends decides whether it has failed.
-def service_ends(request_size, answer_size, answers_first, ending):
-    ann, invitation, service = open_with_service()
-    bob = start("join", RELAY, invitation)
-    service.sendall(b"!")
-    assert bob.stdout.raw.read(1) == b"!"
-    request, answer = os.urandom(request_size), os.urandom(answer_size)
-    if answers_first:
-        service.sendall(answer)
-        if ending != "resets":
-            service.shutdown(socket.SHUT_WR)
-    in_background(bob.stdin.raw.write, request)
-    assert service.recv(request_size, socket.MSG_WAITALL) == request
-    if not answers_first:
-        service.sendall(answer)
-
-    if ending == "resets":
-        reset(service)
-    elif ending.startswith("is forgotten"):
-        close_and_forget(service)
-    else:
-        service.close()
-    time.sleep(0.5)
-
-    output = bob.communicate(b"x" if ending.endswith("sent more") else b"", timeout=20)[0]
-    exits = [ann.wait(5), bob.returncode]
-    if ending in ("closes", "is forgotten"):
-        return exits == [0, 0] and output == answer
-    return exits == [1, 1] and answer.startswith(output)
-
-
-def every_way_for_a_service_to_end():
-    endings = ["resets", "closes", "closes, sent more", "is forgotten", "is forgotten, sent more"]
-    cases = itertools.product([0, 3, 1_000_000], [0, 1_000_000], [False, True], endings)
-    with relay():
-        expect_all(service_ends, cases)
-
-
-def quits_ahead_of_a_slow_service():
-    with relay():
-        ann, bob, service = start_with_service()
-        ann.stdin.raw.write(BLOCK)
-        threading.Timer(1, ann.terminate).start()
-        taken = read_until_reset(service, pause=0.05)
-        assert taken == BLOCK, f"the service got {len(taken)} bytes"
-        expect_abandoned(bob)
-
-
-def quits_ahead_of_a_stalled_service():
-    with relay():
-        ann, bob, service = start_with_service()
-        ann.stdin.raw.write(BLOCK)
-        time.sleep(1)
-        ann.terminate()
-        assert ann.wait(3) == -signal.SIGTERM
-        time.sleep(5)
-        assert bob.poll() is None
-        bob.terminate()
-        assert bob.wait(3) == -signal.SIGTERM and bob.stderr.read() == b""
-
-
-# Ann speaks by hand. Returns her connection and her invitation, once the relay has all of `stream`.
-def send_by_hand(stream):
-    ann = socket.create_connection(("127.0.0.1", PORT))
-    replies = (line.split() for line in ann.makefile("rb"))
-    ann.sendall(b"open\n")
-    _, token, invitation = next(replies)
-    ann.sendall(b"resume %s 0\nwant %d\n" % (token, len(stream)))
-    next(words for words in replies if int(words[2]) >= len(stream))
-    for at in range(0, len(stream), 50_000):
-        piece = stream[at : at + 50_000]
-        ann.sendall(b"data %d %d\n%s" % (at, len(piece), piece))
-    next(words for words in replies if int(words[1]) == len(stream))
-    return ann, invitation
-
-
-# The session goes while most of Ann's bytes are queued on Bob's machine. He's told `reason`.
-def session_goes(size, reason, habit):
-    stream = os.urandom(size)
-    ann, invitation = send_by_hand(stream)
-    proxy, door = (socket.create_server(("127.0.0.1", 0)) for _ in range(2))
-    door.setsockopt(socket.SOL_SOCKET, socket.SO_RCVBUF, 4096)
-    with proxy, door:
-        addresses = ["%s:%d" % listener.getsockname() for listener in (proxy, door)]
-        bob = start("join", addresses[0], invitation, "--to", addresses[1])
-        service, link = door.accept()[0], forward_next(proxy)
-        time.sleep(1)
-        if reason == "unknown_token":
-            link.shutdown(socket.SHUT_RDWR)
-        if reason != "expired":
-            ann.sendall(b"quit\n")
-        ann.shutdown(socket.SHUT_WR)
-        if reason == "unknown_token":
-            time.sleep(0.5)
-            forward_next(proxy)
-
-    time.sleep(4)
-    if habit == "resets":
-        reset(service)
-        return bob.wait(5) == 1
-    if habit == "talks first":
-        service.settimeout(20)
-        try:
-            service.sendall(BLOCK * 30)
-        except OSError:
-            return False
-    is_whole = read_until_reset(service) == stream
-    return is_whole and bob.wait(5) == 1 and reason.encode() in bob.stderr.read()
-
-
-def every_way_for_a_session_to_go():
-    reasons = ["abandoned", "expired", "unknown_token"]
-    cases = itertools.product([20_000, 100_000], reasons, ["reads", "talks first", "resets"])
-    with relay("--max-absence", "2s"):
-        expect_all(session_goes, cases)
-
-
 def output_closes():
     with relay():
         ann, bob = start_pair(RELAY)
@@ -481,14 +304,6 @@ if __name__ == "__main__":
     quits_with_a_stalled_reader()
     quits_after_finishing()
     service_resets_under_a_write()
-    with relay():
-        for size in 6, 15_000_000:
-            joins_after_the_service_closed(size, close_and_forget)
-    sends_after_the_service_closed()
-    every_way_for_a_service_to_end()
-    quits_ahead_of_a_slow_service()
-    quits_ahead_of_a_stalled_service()
-    every_way_for_a_session_to_go()
     output_closes()
     output_closes_under_an_endless_input()
     input_fails_in_a_session()

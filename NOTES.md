@@ -58,6 +58,6 @@ None.
 - The wait for a service after `abandoned` or `expired` also follows `unknown_token`, if the client has queued all that it got. That's what an end finds if it was away at a `quit`. What the service sends meanwhile is dropped.
 - A client that has seen `done` says `bye` and not `quit`, even after a signal.
 - A signal that was ignored when a client started, as under `nohup`, stays ignored.
-- A stream to a service counts as written out whole once the service's machine has taken every byte. Whether the service goes on to read them can't be seen.
-- A service that has closed cleanly hasn't failed, however long the rest takes, and even if its machine then resets the connection. It has failed if it resets before closing, or can't take bytes that are sent to it later. The client notices the latter when it next has bytes or an end to pass on.
+- A stream to a service counts as written out whole once the service's machine has taken every byte.
+- A service that has closed cleanly hasn't failed, however long the rest takes, and even if its machine then resets the connection. It has failed if it resets before closing, or can't take bytes that are sent to it later. A reset within 10 s of its machine taking the last bytes counts as that, since a close with bytes unread causes one. The client notices a reset that follows a close when it next has bytes or an end to pass on.
 - A client reads about 16 MiB of an answer ahead of the relay. If a service closes while more than that is held up, its machine may give up on the rest after some minutes, as over plain TCP. That's a reset before the close.

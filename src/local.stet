@@ -8,6 +8,10 @@ import tasks
 import ./pipe { Pipe }
 import ./stream { Segment, max_data_size }
 
+// A service that closes with bytes unread resets its connection at once. One that closes cleanly
+// has it reset too, but much later, when its machine has forgotten it. This tells the two apart.
+const rejection_time = 10s
+
 pub fn dial_service(address: Peer) -> net.Conn {
   service = net.connect(address.host, address.port)
 
@@ -61,14 +65,12 @@ pub fn write_output(service: net.ConnId?) {
 
   claim before Pipe.mark_written(segment) { last write_segment(service, segment, _) returned _ }
 
-  // A service's machine resets a connection that has been closed for a while. That would hide
-  // whether it had taken everything, so this finds out as soon as there's nothing to write.
   var is_delivered = true
   while await_output() is some(segment) {
     write_segment(service, segment, is_delivered)
     Pipe.mark_written(segment)
     if segment is :end(_) { return }
-    is_delivered = service is some(socket) and await_delivery(socket, () => Pipe.has_output())
+    is_delivered = service is some(socket) and confirm_delivery(socket)
   }
 }
 
@@ -97,6 +99,17 @@ fn write_segment(service: net.ConnId?, segment: Segment, is_delivered: Bool) {
       Net.shutdown(socket)
     }
   }
+}
+
+// Finds out whether the service has taken everything, before a later reset can hide that. It stops
+// waiting when there's more to write, and returns false if it doesn't know by then.
+fn confirm_delivery(service: net.Conn) -> Bool {
+  if not await_delivery(service, () => Pipe.has_output()) { return false }
+  since = Clock.monotonic()
+  _ = pipe.changes.wait_until(rejection_time, () => Pipe.has_output())
+
+  // If this process was suspended, a reset may have come at any time.
+  Net.peek(service) is not :broken or Clock.monotonic() - since > 2 * rejection_time
 }
 
 // Waits for as long as it takes the service's machine to get what's queued for it, once the other

@@ -14,6 +14,7 @@ import subprocess
 import termios
 import threading
 import time
+from concurrent.futures import ThreadPoolExecutor
 
 from clients import (
     BLOCK,
@@ -56,12 +57,12 @@ def forward_next(listener):
 
 
 # A machine forgets a connection a while after its service has closed it, and then answers a
-# keepalive probe with a reset. This takes a second, and slow/delay.py waits for the real thing.
+# keepalive probe with a reset. This is quicker, and slow/delay.py waits for the real thing.
 def close_and_forget(service):
     service.shutdown(socket.SHUT_WR)
     while fcntl.ioctl(service, termios.TIOCOUTQ, bytes(4)) != bytes(4):
         time.sleep(0.01)
-    time.sleep(1)
+    time.sleep(12)
     reset(service)
 
 
@@ -87,6 +88,23 @@ def sends_after_the_service_closed():
         send_all(bob, [b"x"])
         assert ann.wait(5) == 1 and b"service" in ann.stderr.read()
         expect_abandoned(bob)
+
+
+# Its machine takes the bytes, and only the reset that follows the close shows that they were lost.
+def closes_without_reading(is_sent_first):
+    with relay():
+        ann, bob, service = start_with_service()
+        if not is_sent_first:
+            service.shutdown(socket.SHUT_WR)
+        ann.stdin.raw.write(b"x")
+        assert service.recv(9, socket.MSG_PEEK) == b"x"
+        time.sleep(0.5)
+        service.shutdown(socket.SHUT_WR)
+        service.close()
+        time.sleep(0.5)
+        ann.stdin.close()
+        assert bob.wait(5) == 1 and b"service" in bob.stderr.read()
+        expect_abandoned(ann)
 
 
 # Whatever a service has exchanged, how it ends decides whether it has failed.
@@ -207,10 +225,11 @@ def every_way_for_a_session_to_go():
 
 
 if __name__ == "__main__":
-    with relay():
-        for size in 6, 15_000_000:
-            joins_after_the_service_closed(size, close_and_forget)
+    with relay(), ThreadPoolExecutor() as pool:
+        list(pool.map(joins_after_the_service_closed, [6, 15_000_000], [close_and_forget] * 2))
     sends_after_the_service_closed()
+    closes_without_reading(True)
+    closes_without_reading(False)
     every_way_for_a_service_to_end()
     quits_ahead_of_a_slow_service()
     quits_ahead_of_a_stalled_service()

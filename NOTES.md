@@ -1,7 +1,7 @@
 # Notes
 
 ## Open questions about the spec
-None.
+- **Should a session expire under a service that's waiting for an absent end?** Say that Ann is killed, and Bob's service won't read her last bytes until it has written more than the pipe holds. Bob can't acknowledge them, so the session never expires, and he waits as he does for any stalled service. Ending that would mean dropping his bytes, which Ann may still return for, or else hers. I left it.
 
 ## Rules that must always hold
 1. I receive the other side's bytes exactly once and in order, however often either of us drops.

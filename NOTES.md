@@ -1,35 +1,26 @@
 # Notes
 
-## Open questions about the spec
-- **Should a session expire under a service that's waiting for an absent end?** Say that Ann is killed, and Bob's service won't read her last bytes until it has written more than the pipe holds. Bob can't acknowledge them, so the session never expires, and he waits as he does for any stalled service. Ending that would mean dropping his bytes, which Ann may still return for, or else hers. I left it.
-
 ## Rules that must always hold
-1. I receive the other side's bytes exactly once and in order, however often either of us drops.
+1. I receive the other side's bytes exactly once and in order, wherever and however often connections break. So what my client writes out is always the start of what the other client read.
 2. The end marker comes after the last byte, nothing follows it, and a close that a drop interrupted still finishes.
-3. A resume from an impossible position is refused, and my session is as it was.
-4. Once my newer connection takes over, my older one can add nothing.
-5. The relay never holds more of our bytes than its memory allows. It pauses me, and only drops what it has acknowledged if the receiver quits, or stays away for `--max-absence`.
-6. Other sessions can slow mine down, but can't stop it.
-7. Nobody gets into my session without its token.
-8. A request in another session never changes or ends mine.
-9. Nothing that arrives late on my older connection undoes what my newer one did.
-10. Callers who hold connections open, in other sessions or in none, can't keep me from resuming mine.
-11. What my client writes out is always the start of what the other client read, with nothing lost, repeated or reordered, wherever connections break.
-12. My client exits with 0 only when both streams have been written out whole.
-13. A stream that was cut short is never passed on as ended.
-14. A broken or silent connection is never taken for a `quit`.
-15. A `quit` is never passed on as the end of a stream.
-16. Bytes that the relay has acknowledged reach my output or my service, if I come in time and neither fails nor is stopped.
+3. Neither a `quit` nor anything else that cuts a stream short is ever passed on as its end.
+4. My client exits with 0 only when both streams have been written out whole.
+5. The relay only drops bytes that it has acknowledged if their receiver quits, or stays away for `--max-absence`. They reach my output or my service, if I come in time and neither fails nor is stopped.
+6. A broken or silent connection is never taken for a `quit`.
+7. A resume from an impossible position is refused, and my session is as it was.
+8. Once my newer connection takes over, my older one can add nothing, and nothing that arrives late on it undoes what the newer one did.
+9. Nobody gets into my session without its token.
+10. The relay never holds more of our bytes than its memory allows. It pauses me instead.
+11. Other sessions can slow mine down, but can't stop it, and a request in one of them never changes or ends mine.
+12. Callers who hold connections open, in other sessions or in none, can't keep me from resuming mine.
 
 ## Other rules that a user would notice
-- Anyone who can reach the relay may open a session, up to a quota for each address.
-- The link is plain TCP. Whoever can read the traffic can read a token and take that end over.
+- Anyone who can reach the relay may open a session.
+- Whoever can read the traffic to the relay can read a token and take that end over.
 - Sessions don't survive a restart of the relay.
-- An end may stay away for an hour, unless the operator chooses otherwise.
 - A lost `opened` leaves a session behind, which counts against the limits until it expires.
 - An invitation can be used again until the second end first resumes, in case `joined` was lost. That takes the same connection or a newer one, and each use cancels the token from the one before.
 - A connection is newer if the relay accepted it later. A resume or a `join` that arrives late on an older one is refused with `replaced`. But a wrong invitation, or one whose end has resumed, is always `unknown_token`.
-- The relay's `ack` means that the relay has the bytes. Only `done` says that the other end has them.
 - Where repeated bytes differ from those that the relay already took, the first ones stand, and there's no error.
 - A `data` message that a drop cuts short counts for nothing.
 - Any byte from a caller, even part of a message, starts its 60 s of silence again.
@@ -39,7 +30,6 @@
 - An end that has never resumed counts as away from the moment of `open`.
 - A `quit` doesn't take back what the relay has acknowledged. So if I send a byte and quit before anyone joins, my invitation still works, and my session keeps its place for `--max-absence`. A connected receiver that has stalled keeps it for as long as it stalls.
 - Once an end has quit, its token gets `unknown_token`, even while its session waits for the other end. Bytes that are sent to it meanwhile are acknowledged and dropped.
-- An end that's away when a `quit` frees its session gets `unknown_token` on its return, and not `abandoned`. A `quit` that's like a `bye` doesn't free it.
 - No address has a cap on its connections, since the callers behind it may not be the same person.
 - A connection that the relay has already hung up on gives way before any other, even if its caller is still sending and may miss the `error` line.
 - One that gives way with `busy` may not get the answers to its last requests.
@@ -56,6 +46,7 @@
 - A client never prints a line of the relay's that it can't read, since a token may be in it.
 - A client that fails doesn't wait to write out the bytes that it still holds.
 - The wait for a service after `abandoned` or `expired` also follows `unknown_token`, if the client has queued all that it got. That's what an end finds if it was away at a `quit`. What the service sends meanwhile is dropped.
+- If the other end is gone, and my service won't read its last bytes until it has written more than the pipe holds, my client waits for the service, and the session doesn't expire. Nobody's bytes are dropped to end that wait.
 - A client that has seen `done` says `bye` and not `quit`, even after a signal.
 - A signal that was ignored when a client started, as under `nohup`, stays ignored.
 - A stream to a service counts as written out whole once the service's machine has taken every byte.

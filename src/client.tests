@@ -482,6 +482,23 @@ test "a client that quits before anyone joins gives its place back" {
   })
 }
 
+test "what a client sent before it quit keeps its place, until someone joins and takes it" {
+  with_relay(["--max-sessions", "1"], () => {
+    ann = start_command("open {relay_address}")
+    ann.type_text("secret")
+    invitation = invitation_of(ann)
+    wait(1s)
+    ann.signal(:term)
+    expect ann.wait_for_exit(1s) == 143
+    expect run_command("open {relay_address}").stderr.contains("too_many_sessions")
+
+    bob = start_command("join {relay_address} {invitation}")
+    expect bob.wait_for_exit(1s) == 1 and bob.stdout() == "secret"
+    expect bob.stderr().contains("abandoned")
+    _ = invitation_of(start_command("open {relay_address}"))
+  })
+}
+
 test "both ends can quit at once" {
   with_relay(["--max-sessions", "1"], () => {
     (ann, bob) = start_pair(relay_address, relay_address)

@@ -297,6 +297,22 @@ test "a close finishes even if both ends drop at each step of it" {
   })
 }
 
+test "an end that resumes after its bye has to say it again" {
+  with_relay(["--max-sessions", "1"], () => {
+    tokens = connect_pair()
+    for name in ["ann", "bob"] { _ = send(name, "end 0\n") }
+    _ = send("ann", "ack 1\n")
+    expect send("bob", "ack 1\n") == "done\n" and receive("ann") == "done\n"
+
+    expect write_bytes("bob", "bye\n", 1s).is_closed()
+    expect send("bob-2", "resume {tokens.bob} 1\n") == "resumed 1 {64 << 20}\ndone\n"
+    expect write_bytes("ann", "bye\n", 1s).is_closed()
+    expect_error("early", "open\n", "too_many_sessions")
+    expect write_bytes("bob-2", "bye\n", 1s).is_closed()
+    _ = open("next")
+  })
+}
+
 test "a sender is paused when its room is full, and goes on once the receiver confirms" {
   // This leaves each stream a reserve of 4 bytes.
   with_relay(["--memory-mib", "1", "--max-sessions", "65536"], () => {
@@ -322,6 +338,15 @@ test "senders that ask for more share the pool, and have to ask again after a re
 
     expect send("ann-2", "resume {tokens.ann} 0\n") == "resumed 0 16384\n"
     expect send("cat", "ping\n") == "ack 0 {16384 + (128 << 20) / 16}\n"
+  })
+}
+
+test "a sender may want up to 2^56, and no more" {
+  with_relay([], () => {
+    tokens = connect_pair()
+    expect send("ann", "want 72057594037927936\n") == "ack 0 8404992\n"
+    expect_error("ann", "want 72057594037927937\n", "bad_request")
+    expect send("ann-2", "resume {tokens.ann} 0\n") == "resumed 0 16384\n"
   })
 }
 
@@ -792,6 +817,28 @@ test "callers that return at once all get in, and only the oldest of a crowd giv
     expect answers.all(answer => answer == "resumed 0 16384\n")
     expect_error("crowd-0", "", "busy")
     for i in 3..6 { expect not write_bytes("crowd-{i}", "", 1s).is_closed() }
+  })
+}
+
+const bad_options: [(Str, Str)] = [
+  ("--memory-mib", "0"),
+  ("--max-sessions", "0"),
+  ("--max-sessions", "100001"),
+  ("--max-absence", "999ms"),
+]
+
+test "a relay with an option out of range names it, and exits with 2" {
+  with_relay([], () => {
+    (option, value) = each(bad_options)
+    refused = scenarios.run_command("--listen 127.0.0.1:9000 {option} {value}")
+    expect refused.exit_code == 2 and refused.stdout == "" and refused.stderr.contains(option)
+  })
+}
+
+test "a relay whose port is taken exits with 1, and the one that holds it carries on" {
+  with_relay([], () => {
+    expect scenarios.run_command("--listen 127.0.0.1:8090").exit_code == 1
+    _ = open("ann")
   })
 }
 

@@ -29,8 +29,8 @@ for inherited in signal.SIGINT, signal.SIGHUP:
     signal.signal(inherited, signal.default_int_handler)
 
 
-def start(*words, stdin=PIPE):
-    process = subprocess.Popen([PROGRAM, *words], stdin=stdin, stdout=PIPE, stderr=PIPE)
+def start(*words, stdin=PIPE, under=()):
+    process = subprocess.Popen([*under, PROGRAM, *words], stdin=stdin, stdout=PIPE, stderr=PIPE)
     running.append(process)
     return process
 
@@ -238,6 +238,30 @@ def quits_after_finishing():
         expect_success(bob)
 
 
+def keeps_ignoring_a_hangup():
+    with relay():
+        ann = start("open", RELAY, under=["nohup"])
+        bob = start("join", RELAY, ann.stderr.readline().split()[1], stdin=subprocess.DEVNULL)
+        ann.stdin.raw.write(b"a")
+        assert bob.stdout.read(1) == b"a"
+        ann.send_signal(signal.SIGHUP)
+        time.sleep(1)
+        send_all(ann, [b"b"])
+        assert bob.stdout.read(1) == b"b"
+        expect_success(ann, bob)
+        assert bob.stderr.read() == b""
+
+
+def output_stays_open_until_the_exit():
+    with relay():
+        ann, bob = start_pair(RELAY)
+        send_all(ann, [b"hi"])
+        assert bob.stdout.raw.read(9) == b"hi"
+        assert not select.select([bob.stdout], [], [], 2)[0]
+        bob.stdin.close()
+        expect_success(ann, bob)
+
+
 # The system reports a reset once. If a write gets that report, a read then looks like a clean end.
 def service_resets_under_a_write():
     with relay():
@@ -303,6 +327,8 @@ if __name__ == "__main__":
     quits_under_a_write()
     quits_with_a_stalled_reader()
     quits_after_finishing()
+    keeps_ignoring_a_hangup()
+    output_stays_open_until_the_exit()
     service_resets_under_a_write()
     output_closes()
     output_closes_under_an_endless_input()

@@ -28,6 +28,7 @@ from clients import (
     relay,
     reset,
     send_all,
+    send_endlessly,
     start,
     start_with_service,
 )
@@ -168,6 +169,42 @@ def quits_ahead_of_a_stalled_service():
         assert bob.wait(3) == -signal.SIGTERM and bob.stderr.read() == b""
 
 
+def talk_endlessly(service):
+    with contextlib.suppress(OSError):
+        while True:
+            service.sendall(BLOCK)
+
+
+def discard_output(client):
+    while client.stdout.read(len(BLOCK)):
+        pass
+
+
+def answer_to_open():
+    with socket.create_connection(("127.0.0.1", PORT)) as caller:
+        caller.sendall(b"open\n")
+        return caller.makefile("rb").readline()
+
+
+# Bob can't acknowledge Ann's last bytes, so the session outlasts her absence until he's stopped.
+def waits_for_a_service_that_never_reads():
+    with relay("--max-absence", "2s", "--max-sessions", "1"):
+        ann, bob, service = start_with_service()
+        in_background(send_endlessly, ann)
+        in_background(discard_output, ann)
+        in_background(talk_endlessly, service)
+        time.sleep(2)
+        ann.kill()
+        time.sleep(6)
+        assert bob.poll() is None and answer_to_open() == b"error too_many_sessions\n"
+        bob.terminate()
+        assert bob.wait(3) == -signal.SIGTERM
+        deadline = time.monotonic() + 3
+        while not answer_to_open().startswith(b"opened "):
+            assert time.monotonic() < deadline, "the session kept its place"
+            time.sleep(0.1)
+
+
 # Ann speaks by hand. Returns her connection and her invitation, once the relay has all of `stream`.
 def send_by_hand(stream):
     ann = socket.create_connection(("127.0.0.1", PORT))
@@ -233,4 +270,5 @@ if __name__ == "__main__":
     every_way_for_a_service_to_end()
     quits_ahead_of_a_slow_service()
     quits_ahead_of_a_stalled_service()
+    waits_for_a_service_that_never_reads()
     every_way_for_a_session_to_go()

@@ -2,15 +2,15 @@
 import cli
 import error
 import io
-import net
 import settings { Peer }
 import sockets
 import tasks
 import ./caller { Caller }
 import ./link { Link }
-import ./local
+import ./local { StandardStreams }
 import ./pipe { Pipe, Streams }
 import ./refusal { Refusal }
+import ./service
 import ./wire { Violation, Word }
 
 pub type Command =
@@ -54,9 +54,7 @@ fn dispatch(command: Command) {
 }
 
 fn carry(relay: Peer, invitation: Word?, options: Options) {
-  service = options.to.map(address => local.dial_service(address))
-  run_tasks(Caller(relay, invitation, options.give_up), service?.id()) catch e {
-    if service is some(socket) { net.reset(socket) }
+  carry_locally(Caller(relay, invitation, options.give_up), options.to) catch e {
     match e {
       Refusal(refusal) => fail error.other("the relay said {refusal.name}")
       Violation(violation) => fail error.other("the relay sent {violation.description}")
@@ -66,22 +64,11 @@ fn carry(relay: Peer, invitation: Word?, options: Options) {
   }
 }
 
-// The first of these to fail cancels the others.
-fn run_tasks(take end: Caller, service: net.ConnId?) {
+fn carry_locally(take caller: Caller, to: Peer?) {
   with Pipe = Streams() {
-    _ = tasks.all(
-      () => end.call(),
-      () => local.read_input(service),
-      () => local.write_output(service),
-    ) catch Refusal(refusal) {
-      // The relay lets a session go once its bytes are acknowledged, which for a service is when
-      // they're queued. A reset would throw that queue away.
-      is_gone = refusal is :abandoned | :expired | :unknown_token
-      if is_gone and not Pipe.has_output() and service is some(socket) and not local.flush(socket) {
-        fail error.other("the relay said {refusal.name}, and the service's connection failed")
-      }
-
-      fail refusal
+    match to {
+      some(address) => service.carry(caller, address)
+      none => local.carry(caller, StandardStreams {}, StandardStreams {})
     }
   }
 }

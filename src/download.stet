@@ -154,7 +154,10 @@ pub fn Download.is_next(self, segment: Segment) -> Bool {
 }
 
 // How many positions have been written out since the last `ack`.
-pub fn Download.unacked_size(self) -> Int { @written - @acked }
+pub fn Download.unacked_size(self) -> Size { @written - @acked }
+
+// Whether the end marker has been written out, and has yet to be acknowledged.
+pub fn Download.can_finish(self) -> Bool { @is_written() and @unacked_size() > 0 }
 
 // Returns the position to acknowledge, if the relay hasn't been told it.
 pub fn Download.next_ack(edit self) -> Size? {

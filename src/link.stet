@@ -6,7 +6,6 @@ import ./stream { max_data_size }
 import ./wire { ReplyLine, Violation, Word, max_line_size }
 
 const max_silence = 15s
-const ping_interval = 5s
 const max_bye_time = 1s
 pub const max_quit_time = 2s
 
@@ -56,6 +55,9 @@ pub fn Link.carry(edit self) {
     () => @read_until_done(),
     rest => {
       rest = write_messages(socket)
+
+      // Ending this task cancels the reader. A replay needs that, but a failed write mustn't do it,
+      // since `done` or the relay's reason may still be waiting to be read.
       _ = pipe.changes.wait_until(test: () => Pipe.needs_replay())
     },
   ) catch Break(_) {
@@ -77,28 +79,23 @@ fn Link.sign_off(edit self, unsent: [u8], message: wire.Message, max_time: Durat
   })
 }
 
-// Pings go out even among other messages, since the relay doesn't answer an `ack` or a `want`.
-// Returns the rest of the last write, if only part of that was written.
+// Runs until a write fails, the download needs a replay, or the task is canceled. Returns the rest
+// of the last write, if only part of that was written.
 fn write_messages(socket: net.Conn) -> List<u8> {
-  var ping_at = Clock.monotonic() + ping_interval
+  // On a fast link a write never waits, so without the yield this could keep the other tasks from
+  // running. The yield is also what notices a cancel.
   while tasks.yield_now() and not Pipe.needs_replay() {
-    // The pause is read first, in case it ends just after it has held something back.
-    until_ping = ping_at - Clock.monotonic()
-    idle_time = min(until_ping, Pipe.pause_left() else forever)
-    messages: List<wire.Message> = if until_ping <= 0s { [:ping] } else { Pipe.next_messages() }
-    if messages.is_empty() {
-      _ = pipe.changes.wait(idle_time)
-      continue
+    match Pipe.next_write() {
+      :wait(time) => _ = pipe.changes.wait(time)
+      :messages(messages) => {
+        // A slow link can seem to take nothing for minutes, so only a read decides that it's dead.
+        bytes = messages.flat_map(wire.encode_message)
+        (outcome, count) = net.write_counted(socket, bytes, forever)
+        if outcome is not :sent {
+          return if count > 0 { bytes[count..] } else { [] }
+        }
+      }
     }
-
-    // A slow link can seem to take nothing for minutes, so only a read decides that it's dead.
-    bytes = messages.flat_map(wire.encode_message)
-    (outcome, count) = net.write_counted(socket, bytes, forever)
-    if outcome is not :sent {
-      return if count > 0 { bytes[count..] } else { [] }
-    }
-
-    if messages is [.., :ping] { ping_at = Clock.monotonic() + ping_interval }
   }
 
   []

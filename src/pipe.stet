@@ -1,7 +1,7 @@
 // Both streams at a client. Its input, its output and its link to the relay share them.
 import tasks
 import ./download { Download }
-import ./pace { Pace }
+import ./pace { Pace, Pending }
 import ./stream { Segment }
 import ./upload { Upload }
 import ./wire { Message, Progress, Violation }
@@ -21,8 +21,7 @@ pub shared port Pipe = Streams {
   should_read_on,
   receive,
   needs_replay,
-  next_messages,
-  pause_left,
+  next_write,
   is_complete,
 }
 
@@ -81,37 +80,52 @@ pub fn Streams.receive(edit self, segment: Segment) fails Violation {
   changes.wake_all()
 }
 
-// Returns what to send in the next write. Bytes go last, so that a long upload doesn't hold up the
-// download or its own request for room.
-pub fn Streams.next_messages(edit self) -> List<Message> {
-  claim every message in result {
-    match message {
-      :ack(position) => position == @download.written
-      :want(position) => position == @upload.history().size
-      :segment(:data(at, bytes)) => appears_at(@upload.history(), bytes, at)
-      :segment(:end(at)) => @upload.is_ended and at == @upload.history().size
-      else => message is :ping
+// The messages to write together, or else how long to wait for a change before asking again.
+pub type Write = messages(List<Message>) | wait(Duration)
+
+// Does as the pace says. Call it again only once the last write has gone out.
+pub fn Streams.next_write(edit self) -> Write {
+  claim if result is :messages(messages) {
+    every message in messages {
+      match message {
+        :ack(position) => position == @download.written
+        :want(position) => position == @upload.history().size
+        :segment(:data(at, bytes)) => appears_at(@upload.history(), bytes, at)
+        :segment(:end(at)) => @upload.is_ended and at == @upload.history().size
+        else => message is :ping
+      }
     }
   }
 
-  is_small = pace.is_small_write(@upload, @download)
-  if is_small and @pause_left() is not none { return [] }
+  match @pace.next_turn(@pending(), Clock.monotonic()) {
+    :wait(time) => :wait(time)
+    :ping => :messages([:ping])
+    :write => :messages(@take_pending())
+    :write_and_ping => {
+      var messages = @take_pending()
+      messages.push(:ping)
+      :messages(messages)
+    }
+  }
+}
 
+fn Streams.pending(self) -> Pending {
+  Pending {
+    position: @upload.cursor,
+    bytes: @upload.ready_size(),
+    step: max(@upload.unasked_size(), @download.unacked_size()),
+    finishes_a_stream: @upload.can_finish() or @download.can_finish(),
+  }
+}
+
+// Bytes go last, so that a long upload doesn't hold up the download or its own request for room.
+fn Streams.take_pending(edit self) -> List<Message> {
   var messages = List<Message>()
   if @download.next_ack() is some(position) { messages.push(:ack(position)) }
   if @upload.next_want() is some(position) { messages.push(:want(position)) }
   if @upload.next_segment(@pace.segment_size()) is some(part) { messages.push(:segment(part)) }
-  if is_small
-      and not messages.is_empty()
-      and @pace.count_small_write(@upload.cursor, Clock.monotonic()) {
-    messages.push(:ping)
-  }
-
   messages
 }
-
-// How long a small write has to wait, if it does.
-pub fn Streams.pause_left(self) -> Duration? { @pace.pause_left(Clock.monotonic()) }
 
 // Whether this end has done all that has to come before `done`.
 pub fn Streams.is_complete(self) -> Bool {

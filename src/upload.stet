@@ -59,10 +59,10 @@ pub fn Upload.is_sent(self) -> Bool {
 }
 
 // How many bytes have room, and have yet to go out.
-pub fn Upload.ready_size(self) -> Int { max(min(@backlog.end, @limit) - @cursor, 0) }
+pub fn Upload.ready_size(self) -> Size { max(min(@backlog.end, @limit) - @cursor, 0) }
 
 // How many bytes have no room, and haven't been asked for.
-pub fn Upload.unasked_size(self) -> Int { max(@backlog.end - max(@limit, @wanted), 0) }
+pub fn Upload.unasked_size(self) -> Size { max(@backlog.end - max(@limit, @wanted), 0) }
 
 // Whether the end marker has yet to go out, and no byte before it lacks room.
 pub fn Upload.can_finish(self) -> Bool { @is_ended and @cursor <= @backlog.end <= @limit }

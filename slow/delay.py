@@ -1,7 +1,7 @@
 #!/usr/bin/env python3
 """Holds built clients up for longer than a machine remembers a closed connection.
 
-It takes a little over two minutes, and needs PROGRAM and PORT, as test/clients.py does.
+It takes a little over two minutes.
 """
 import os
 import socket
@@ -10,8 +10,16 @@ import time
 from concurrent.futures import ThreadPoolExecutor
 
 sys.path.append(os.path.join(os.path.dirname(__file__), "../test"))
-from clients import expect_success, relay, start
-from services import forward_next, joins_after_the_service_closed, open_with_service
+from helpers import (
+    address_of,
+    expect_answer_after_close,
+    expect_success,
+    forward_next,
+    listen,
+    open_with_service,
+    relay,
+    start_bob,
+)
 
 DELAY = 130
 
@@ -23,9 +31,9 @@ def close_and_wait(service):
 
 def outage_after_a_request():
     ann, invitation, service = open_with_service()
-    with socket.create_server(("127.0.0.1", 0)) as listener:
-        address = listener.getsockname()
-        bob = start("join", "%s:%d" % address, invitation)
+    with listen() as listener:
+        _, port = listener.getsockname()
+        bob = start_bob(invitation, via=address_of(listener))
         link = forward_next(listener)
     bob.stdin.raw.write(b"get")
     assert service.recv(9) == b"get"
@@ -34,7 +42,7 @@ def outage_after_a_request():
     answer = os.urandom(15_000_000)
     service.sendall(answer)
     close_and_wait(service)
-    with socket.create_server(address) as listener:
+    with listen(port) as listener:
         forward_next(listener)
         output = bob.stdout.read()
     assert output == answer, f"Bob got {len(output)} bytes"
@@ -43,8 +51,8 @@ def outage_after_a_request():
 
 with relay(), ThreadPoolExecutor() as pool:
     runs = [
-        pool.submit(joins_after_the_service_closed, 6, close_and_wait),
-        pool.submit(joins_after_the_service_closed, 15_000_000, close_and_wait),
+        pool.submit(expect_answer_after_close, 6, close_and_wait),
+        pool.submit(expect_answer_after_close, 15_000_000, close_and_wait),
         pool.submit(outage_after_a_request),
     ]
     failures = [repr(run.exception()) for run in runs if run.exception()]

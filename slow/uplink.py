@@ -1,43 +1,33 @@
 #!/usr/bin/env python3
 """Runs built clients over very slow uplinks, whose real buffers hide the link's progress.
 
-It takes a minute and a half, and needs PROGRAM and PORT, as test/clients.py does.
+It takes a minute and a half.
 """
-import contextlib
 import os
-import socket
 import sys
 import time
 
 sys.path.append(os.path.join(os.path.dirname(__file__), "../test"))
-from clients import (
+from helpers import (
     BLOCK,
-    PORT,
-    RELAY,
+    address_of,
     expect_all,
+    forward_next,
     in_background,
+    listen,
     relay,
     send_all,
     send_endlessly,
-    start,
+    start_ann,
+    start_bob,
 )
 
 
-def pass_on(source, target, speed=None):
-    with contextlib.suppress(OSError):
-        while piece := source.recv(speed // 10 if speed else 65_536):
-            time.sleep(len(piece) / speed if speed else 0)
-            target.sendall(piece)
-        target.shutdown(socket.SHUT_WR)
-
-
 def start_slow_pair(speed):
-    with socket.create_server(("127.0.0.1", 0)) as listener:
-        ann = start("open", "%s:%d" % listener.getsockname())
-        near, far = listener.accept()[0], socket.create_connection(("127.0.0.1", PORT))
-    in_background(pass_on, near, far, speed)
-    in_background(pass_on, far, near)
-    bob = start("join", RELAY, ann.stderr.readline().split()[1])
+    with listen() as listener:
+        in_background(lambda: forward_next(listener, speed=speed))
+        ann, invitation = start_ann(via=address_of(listener))
+    bob = start_bob(invitation)
     bob.stdin.close()
     return ann, bob
 

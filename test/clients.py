@@ -1,113 +1,40 @@
 #!/usr/bin/env python3
-"""Runs built clients at full size, on real pipes and sockets.
-
-The program's path is in PROGRAM, and a free port is in PORT. STALL is how many seconds a reader
-stalls for, which slow/stall.sh raises past every timeout.
-"""
-import contextlib
-import itertools
+"""Runs built clients at full size, on real pipes and sockets."""
 import os
 import random
 import select
 import signal
 import socket
-import struct
 import subprocess
-import threading
 import time
 from concurrent.futures import ThreadPoolExecutor
-from subprocess import PIPE
 
-PROGRAM, PORT = os.environ["PROGRAM"], int(os.environ["PORT"])
+from helpers import (
+    BLOCK,
+    RELAY,
+    address_of,
+    expect_abandoned,
+    expect_blocks,
+    expect_reset,
+    expect_success,
+    forward_next,
+    in_background,
+    join_with_service,
+    listen,
+    open_with_service,
+    relay,
+    reset,
+    send_all,
+    send_endlessly,
+    start,
+    start_ann,
+    start_bob,
+    start_pair,
+    start_with_service,
+)
+
+# How many seconds a reader stalls for. slow/stall.sh raises it past every timeout.
 STALL = float(os.environ.get("STALL", 2))
-RELAY = f"127.0.0.1:{PORT}"
-BLOCK = os.urandom(1_000_000)
-running = []
-
-# A client would inherit these if they were ignored, as they can be in a background job.
-for inherited in signal.SIGINT, signal.SIGHUP:
-    signal.signal(inherited, signal.default_int_handler)
-
-
-def start(*words, stdin=PIPE, under=()):
-    process = subprocess.Popen([*under, PROGRAM, *words], stdin=stdin, stdout=PIPE, stderr=PIPE)
-    running.append(process)
-    return process
-
-
-@contextlib.contextmanager
-def relay(*flags):
-    try:
-        assert start("--listen", RELAY, *flags).stdout.readline().startswith(b"listening")
-        yield
-    finally:
-        while running:
-            process = running.pop()
-            process.kill()
-            process.wait()
-
-
-def start_pair(address, *bobs_flags):
-    ann = start("open", address)
-    for line in ann.stderr:
-        if line.startswith(b"invitation "):
-            return ann, start("join", address, line.split()[1], *bobs_flags)
-    raise AssertionError("Ann printed no invitation")
-
-
-def start_with_service():
-    with socket.create_server(("127.0.0.1", 0)) as listener:
-        ann, bob = start_pair(RELAY, "--to", "%s:%d" % listener.getsockname())
-        return ann, bob, listener.accept()[0]
-
-
-def reset(service):
-    service.setsockopt(socket.SOL_SOCKET, socket.SO_LINGER, struct.pack("ii", 1, 0))
-    service.close()
-
-
-def in_background(work, *arguments):
-    threading.Thread(target=work, args=arguments, daemon=True).start()
-
-
-def send_all(process, blocks):
-    with process.stdin:
-        process.stdin.writelines(blocks)
-
-
-def send_endlessly(process):
-    with contextlib.suppress(BrokenPipeError):
-        send_all(process, itertools.repeat(BLOCK))
-
-
-def expect_blocks(reader, count):
-    for _ in range(count):
-        assert reader.read(len(BLOCK)) == BLOCK
-
-
-def expect_success(*clients):
-    for client in clients:
-        assert client.wait(20) == 0, client.stderr.read()
-        assert client.stdout.read() == b""
-
-
-def expect_abandoned(client):
-    assert client.wait(5) == 1
-    said = client.stderr.read()
-    assert b"abandoned" in said, said
-
-
-def expect_reset(service):
-    service.settimeout(5)
-    with contextlib.suppress(ConnectionResetError):
-        raise AssertionError(f"the service read {service.recv(9)}, and not a reset")
-
-
-def expect_all(is_right, cases):
-    with ThreadPoolExecutor(30) as pool:
-        runs = {case: pool.submit(is_right, *case) for case in cases}
-    wrong = [case for case, run in runs.items() if not run.result()]
-    assert not wrong, wrong
 
 
 def peak_memory(process):
@@ -117,7 +44,7 @@ def peak_memory(process):
 
 def stalled_reader(*relay_flags):
     with relay(*relay_flags):
-        ann, bob = start_pair(RELAY)
+        ann, bob = start_pair()
         in_background(send_all, ann, [BLOCK] * 1000)
         for _ in range(2):
             time.sleep(STALL / 2)
@@ -146,25 +73,15 @@ def stalled_service():
 
 def cut_every_connection(listener):
     while True:
-        in_background(forward, listener.accept()[0], random.randint(0, 500_000))
-
-
-def forward(caller, budget):
-    with caller, socket.create_connection(("127.0.0.1", PORT)) as far, contextlib.suppress(OSError):
-        while budget > 0:
-            source = random.choice(select.select([caller, far], [], [])[0])
-            piece = source.recv(min(budget, 65_536))
-            if not piece:
-                return
-            (far if source is caller else caller).sendall(piece)
-            budget -= len(piece)
+        forward_next(listener, budget=random.randint(0, 500_000))
 
 
 def many_cuts():
     with relay():
-        listener = socket.create_server(("127.0.0.1", 0))
+        listener = listen()
         in_background(cut_every_connection, listener)
-        clients = start_pair("%s:%d" % listener.getsockname())
+        ann, invitation = start_ann(via=address_of(listener), may_reconnect=True)
+        clients = [ann, start_bob(invitation, via=address_of(listener))]
         inputs = [os.urandom(20_000_000) for _ in clients]
         for client, sent in zip(clients, inputs):
             in_background(send_all, client, [sent])
@@ -198,8 +115,8 @@ def quits_at(how):
 
 # This plays a relay that has stopped reading, so that the signal comes in the middle of a write.
 def quits_under_a_write():
-    with relay(), socket.create_server(("127.0.0.1", 0)) as listener:
-        ann = start("open", "%s:%d" % listener.getsockname())
+    with relay(), listen() as listener:
+        ann = start("open", address_of(listener))
         in_background(send_endlessly, ann)
         link = listener.accept()[0]
         link.sendall(b"opened token invitation\nresumed 0 1000000000\n")
@@ -217,7 +134,7 @@ def quits_under_a_write():
 
 def quits_with_a_stalled_reader():
     with relay():
-        ann, bob = start_pair(RELAY)
+        ann, bob = start_pair()
         in_background(send_endlessly, ann)
         assert bob.stdout.read(1000) == BLOCK[:1000]
         time.sleep(0.5)
@@ -228,7 +145,7 @@ def quits_with_a_stalled_reader():
 
 def quits_after_finishing():
     with relay():
-        ann, bob = start_pair(RELAY)
+        ann, bob = start_pair()
         bob.stdin.close()
         send_all(ann, [BLOCK])
         time.sleep(1)
@@ -240,8 +157,8 @@ def quits_after_finishing():
 
 def keeps_ignoring_a_hangup():
     with relay():
-        ann = start("open", RELAY, under=["nohup"])
-        bob = start("join", RELAY, ann.stderr.readline().split()[1], stdin=subprocess.DEVNULL)
+        ann, invitation = start_ann(under=["nohup"])
+        bob = start_bob(invitation, stdin=subprocess.DEVNULL)
         ann.stdin.raw.write(b"a")
         assert bob.stdout.read(1) == b"a"
         ann.send_signal(signal.SIGHUP)
@@ -254,7 +171,7 @@ def keeps_ignoring_a_hangup():
 
 def output_stays_open_until_the_exit():
     with relay():
-        ann, bob = start_pair(RELAY)
+        ann, bob = start_pair()
         send_all(ann, [b"hi"])
         assert bob.stdout.raw.read(9) == b"hi"
         assert not select.select([bob.stdout], [], [], 2)[0]
@@ -265,12 +182,8 @@ def output_stays_open_until_the_exit():
 # The system reports a reset once. If a write gets that report, a read then looks like a clean end.
 def service_resets_under_a_write():
     with relay():
-        with socket.create_server(("127.0.0.1", 0)) as listener:
-            address = "%s:%d" % listener.getsockname()
-            ann = start("open", RELAY, "--to", address)
-            anns_service = listener.accept()[0]
-            bob = start("join", RELAY, ann.stderr.readline().split()[1], "--to", address)
-            bobs_service = listener.accept()[0]
+        ann, invitation, anns_service = open_with_service()
+        bob, bobs_service = join_with_service(invitation)
         anns_service.sendall(BLOCK * 15)
         reset(bobs_service)
         assert bob.wait(5) == 1 and b"service" in bob.stderr.read()
@@ -280,7 +193,7 @@ def service_resets_under_a_write():
 
 def output_closes():
     with relay():
-        ann, bob = start_pair(RELAY)
+        ann, bob = start_pair()
         bob.stdout.close()
         send_all(ann, [b"hello"])
         assert bob.wait(5) == 1 and b"standard output" in bob.stderr.read()
@@ -288,20 +201,20 @@ def output_closes():
 
 def output_closes_under_an_endless_input():
     with relay("--max-sessions", "1"):
-        ann, bob = start_pair(RELAY)
+        ann, bob = start_pair()
         in_background(send_endlessly, ann)
         assert bob.stdout.read(1000) == BLOCK[:1000]
         bob.stdout.close()
         assert bob.wait(5) == 1
         expect_abandoned(ann)
-        assert start("open", RELAY).stderr.readline().startswith(b"invitation ")
+        start_ann()  # The session has given its place back.
 
 
 def input_fails_in_a_session():
     with relay():
         near, far = socket.socketpair()
-        ann = start("open", RELAY, stdin=far)
-        bob = start("join", RELAY, ann.stderr.readline().split()[1])
+        ann, invitation = start_ann(stdin=far)
+        bob = start_bob(invitation)
         near.sendall(b"hel")
         assert bob.stdout.read(3) == b"hel"
         far.sendall(b"x")  # Closing a socket with unread input resets it.
@@ -313,27 +226,26 @@ def input_fails_in_a_session():
 def input_fails():
     with relay():
         folder = os.open(".", os.O_RDONLY)
-        ann = subprocess.run([PROGRAM, "open", RELAY], stdin=folder, stderr=PIPE, timeout=5)
-        assert ann.returncode == 1 and b"standard input" in ann.stderr, ann
+        ann = start("open", RELAY, stdin=folder)
+        assert ann.wait(5) == 1 and b"standard input" in ann.stderr.read()
 
 
-if __name__ == "__main__":
-    many_cuts()
-    cut_short("ann", signal.SIGKILL)
-    cut_short("bob", signal.SIGKILL)
-    cut_short("bob", signal.SIGTERM)
-    for how in [signal.SIGINT, signal.SIGTERM, signal.SIGHUP] * 10:
-        quits_at(how)
-    quits_under_a_write()
-    quits_with_a_stalled_reader()
-    quits_after_finishing()
-    keeps_ignoring_a_hangup()
-    output_stays_open_until_the_exit()
-    service_resets_under_a_write()
-    output_closes()
-    output_closes_under_an_endless_input()
-    input_fails_in_a_session()
-    input_fails()
-    stalled_reader()
-    stalled_reader("--max-sessions", "1")  # This relay sends further ahead than a client holds.
-    stalled_service()
+many_cuts()
+cut_short("ann", signal.SIGKILL)
+cut_short("bob", signal.SIGKILL)
+cut_short("bob", signal.SIGTERM)
+for how in [signal.SIGINT, signal.SIGTERM, signal.SIGHUP] * 10:
+    quits_at(how)
+quits_under_a_write()
+quits_with_a_stalled_reader()
+quits_after_finishing()
+keeps_ignoring_a_hangup()
+output_stays_open_until_the_exit()
+service_resets_under_a_write()
+output_closes()
+output_closes_under_an_endless_input()
+input_fails_in_a_session()
+input_fails()
+stalled_reader()
+stalled_reader("--max-sessions", "1")  # This relay sends further ahead than a client holds.
+stalled_service()

@@ -1,43 +1,34 @@
 #!/usr/bin/env python3
-"""Runs built clients with services that close, reset or lag, which only real sockets show.
-
-It needs PROGRAM and PORT, as clients.py does.
-"""
+"""Runs built clients with services that close, reset or lag, which only real sockets show."""
 import contextlib
 import fcntl
 import itertools
-import math
 import os
 import signal
 import socket
-import subprocess
 import termios
 import threading
 import time
 from concurrent.futures import ThreadPoolExecutor
 
-from clients import (
+from helpers import (
     BLOCK,
-    PORT,
-    RELAY,
+    address_of,
+    dial_relay,
     expect_abandoned,
     expect_all,
-    expect_success,
-    forward,
+    expect_answer_after_close,
+    forward_next,
     in_background,
+    listen,
+    open_with_service,
     relay,
     reset,
     send_all,
     send_endlessly,
-    start,
+    start_bob,
     start_with_service,
 )
-
-
-def open_with_service():
-    with socket.create_server(("127.0.0.1", 0)) as listener:
-        ann = start("open", RELAY, "--to", "%s:%d" % listener.getsockname())
-        return ann, ann.stderr.readline().split()[1], listener.accept()[0]
 
 
 def read_until_reset(service, pause=0):
@@ -51,12 +42,6 @@ def read_until_reset(service, pause=0):
     return taken
 
 
-def forward_next(listener):
-    caller = listener.accept()[0]
-    in_background(forward, caller, math.inf)
-    return caller
-
-
 # A machine forgets a connection a while after its service has closed it, and then answers a
 # keepalive probe with a reset. This is quicker, and slow/delay.py waits for the real thing.
 def close_and_forget(service):
@@ -67,21 +52,10 @@ def close_and_forget(service):
     reset(service)
 
 
-def joins_after_the_service_closed(size, close):
-    ann, invitation, service = open_with_service()
-    answer = os.urandom(size)
-    service.sendall(answer)
-    close(service)
-    bob = start("join", RELAY, invitation, stdin=subprocess.DEVNULL)
-    output = bob.stdout.read()
-    assert output == answer, f"Bob got {len(output)} of {size} bytes"
-    expect_success(ann, bob)
-
-
 def sends_after_the_service_closed():
     with relay():
         ann, invitation, service = open_with_service()
-        bob = start("join", RELAY, invitation)
+        bob = start_bob(invitation)
         service.sendall(b"hi")
         service.close()
         assert bob.stdout.read(2) == b"hi"
@@ -111,7 +85,7 @@ def closes_without_reading(is_sent_first):
 # Whatever a service has exchanged, how it ends decides whether it has failed.
 def service_ends(request_size, answer_size, answers_first, ending):
     ann, invitation, service = open_with_service()
-    bob = start("join", RELAY, invitation)
+    bob = start_bob(invitation)
     service.sendall(b"!")
     assert bob.stdout.raw.read(1) == b"!"
     request, answer = os.urandom(request_size), os.urandom(answer_size)
@@ -181,7 +155,7 @@ def discard_output(client):
 
 
 def answer_to_open():
-    with socket.create_connection(("127.0.0.1", PORT)) as caller:
+    with dial_relay() as caller:
         caller.sendall(b"open\n")
         return caller.makefile("rb").readline()
 
@@ -207,7 +181,7 @@ def waits_for_a_service_that_never_reads():
 
 # Ann speaks by hand. Returns her connection and her invitation, once the relay has all of `stream`.
 def send_by_hand(stream):
-    ann = socket.create_connection(("127.0.0.1", PORT))
+    ann = dial_relay()
     replies = (line.split() for line in ann.makefile("rb"))
     ann.sendall(b"open\n")
     _, token, invitation = next(replies)
@@ -224,11 +198,9 @@ def send_by_hand(stream):
 def session_goes(size, reason, habit):
     stream = os.urandom(size)
     ann, invitation = send_by_hand(stream)
-    proxy, door = (socket.create_server(("127.0.0.1", 0)) for _ in range(2))
-    door.setsockopt(socket.SOL_SOCKET, socket.SO_RCVBUF, 4096)
-    with proxy, door:
-        addresses = ["%s:%d" % listener.getsockname() for listener in (proxy, door)]
-        bob = start("join", addresses[0], invitation, "--to", addresses[1])
+    with listen() as proxy, listen() as door:
+        door.setsockopt(socket.SOL_SOCKET, socket.SO_RCVBUF, 4096)
+        bob = start_bob(invitation, "--to", address_of(door), via=address_of(proxy))
         service, link = door.accept()[0], forward_next(proxy)
         time.sleep(1)
         if reason == "unknown_token":
@@ -261,14 +233,13 @@ def every_way_for_a_session_to_go():
         expect_all(session_goes, cases)
 
 
-if __name__ == "__main__":
-    with relay(), ThreadPoolExecutor() as pool:
-        list(pool.map(joins_after_the_service_closed, [6, 15_000_000], [close_and_forget] * 2))
-    sends_after_the_service_closed()
-    closes_without_reading(True)
-    closes_without_reading(False)
-    every_way_for_a_service_to_end()
-    quits_ahead_of_a_slow_service()
-    quits_ahead_of_a_stalled_service()
-    waits_for_a_service_that_never_reads()
-    every_way_for_a_session_to_go()
+with relay(), ThreadPoolExecutor() as pool:
+    list(pool.map(expect_answer_after_close, [6, 15_000_000], [close_and_forget] * 2))
+sends_after_the_service_closed()
+closes_without_reading(True)
+closes_without_reading(False)
+every_way_for_a_service_to_end()
+quits_ahead_of_a_slow_service()
+quits_ahead_of_a_stalled_service()
+waits_for_a_service_that_never_reads()
+every_way_for_a_session_to_go()

@@ -175,7 +175,7 @@ The process's whole memory has only been measured by hand. With the default 256 
 ## The code
 In src/, each of these builds on the one before: `backlog` keeps bytes by position, `stream` is one direction, `session` is two ends, and `relay` has all the sessions and the pool. `rules` says what each request does to a session, for the claims alone, so a change to the protocol goes there too. `lobby` decides which connection gives way, `wire` has the lines, and `talk` serves a connection. On real sockets, test/run.stet has a whole client, test/cut_off.stet ends connections in the middle of a write, and test/crowd.stet uses up the connections.
 
-In a client, `upload` and `download` are the two directions, and `pipe` shares them among its tasks. `pace` decides when to write and to ping, `local` is the input and output, `service` is all that `--to` adds, `link` is one connection to the relay, `caller` reconnects, and `client` has the commands. src/client.tests runs clients and a relay through a faulty proxy, test/clients.py runs the built ones at full size, and test/services.py gives them services that close, reset or lag.
+In a client, `upload` and `download` are the two directions, and `pipe` shares them among its tasks. `pace` decides when to write and to ping, `local` is the input and output, `service` is all that `--to` adds, `link` is one connection to the relay, `caller` reconnects, and `client` has the commands. src/client.tests runs clients and a relay through a faulty proxy, and the Python scripts in test/ run the built ones.
 
 The gate leaves out slow/silence.stet, which takes a minute. Run it after a change to how `talk` reads:
 

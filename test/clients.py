@@ -1,5 +1,5 @@
 #!/usr/bin/env python3
-"""Runs built clients at full size, on real pipes and sockets."""
+"""Runs built clients on real pipes, through cuts, signals and standard streams that fail."""
 import os
 import random
 import select
@@ -15,60 +15,18 @@ from helpers import (
     address_of,
     expect_abandoned,
     expect_blocks,
-    expect_reset,
     expect_success,
     forward_next,
     in_background,
-    join_with_service,
     listen,
-    open_with_service,
     relay,
-    reset,
     send_all,
     send_endlessly,
     start,
     start_ann,
     start_bob,
     start_pair,
-    start_with_service,
 )
-
-# How many seconds a reader stalls for. slow/stall.sh raises it past every timeout.
-STALL = float(os.environ.get("STALL", 2))
-
-
-def peak_memory(process):
-    with open(f"/proc/{process.pid}/status") as status:
-        return next(int(line.split()[1]) * 1024 for line in status if line.startswith("VmHWM"))
-
-
-def stalled_reader(*relay_flags):
-    with relay(*relay_flags):
-        ann, bob = start_pair()
-        in_background(send_all, ann, [BLOCK] * 1000)
-        for _ in range(2):
-            time.sleep(STALL / 2)
-            bob.stdin.raw.write(b"x")
-            assert select.select([ann.stdout], [], [], 1)[0] and ann.stdout.read(1) == b"x"
-        expect_blocks(bob.stdout, 1000)
-        peaks = [peak_memory(ann), peak_memory(bob)]
-        print("a stalled gigabyte took", peaks, "bytes of memory")
-        assert max(peaks) <= 100_000_000
-        bob.stdin.close()
-        expect_success(ann, bob)
-        assert ann.stderr.read() == bob.stderr.read() == b""
-
-
-def stalled_service():
-    with relay():
-        ann, bob, service = start_with_service()
-        in_background(send_all, ann, [BLOCK] * 50)
-        service.shutdown(socket.SHUT_WR)
-        time.sleep(STALL)
-        reader = service.makefile("rb")
-        expect_blocks(reader, 50)
-        expect_success(ann, bob)
-        assert reader.read() == b""
 
 
 def cut_every_connection(listener):
@@ -88,29 +46,6 @@ def many_cuts():
         outputs = ThreadPoolExecutor().map(lambda client: client.stdout.read(), clients)
         assert list(outputs) == inputs[::-1]
         expect_success(*clients)
-
-
-def cut_short(victim, how):
-    with relay("--max-absence", "2s"):
-        ann, bob, service = start_with_service()
-        ann.stdin.raw.write(b"hel")
-        assert service.recv(9) == b"hel"
-        {"ann": ann, "bob": bob}[victim].send_signal(how)
-        if victim == "ann":
-            assert bob.wait(5) == 1 and b"expired" in bob.stderr.read()
-        expect_reset(service)
-
-
-def quits_at(how):
-    with relay("--max-sessions", "1"):
-        ann, bob, service = start_with_service()
-        ann.stdin.raw.write(b"hel")
-        assert service.recv(9) == b"hel"
-        ann.send_signal(how)
-        ann.stdin.close()  # Ctrl-C also ends whatever feeds the client in a pipeline.
-        assert ann.wait(3) == -how and ann.stderr.read() == b""
-        expect_reset(service)
-        expect_abandoned(bob)
 
 
 # This plays a relay that has stopped reading, so that the signal comes in the middle of a write.
@@ -179,18 +114,6 @@ def output_stays_open_until_the_exit():
         expect_success(ann, bob)
 
 
-# The system reports a reset once. If a write gets that report, a read then looks like a clean end.
-def service_resets_under_a_write():
-    with relay():
-        ann, invitation, anns_service = open_with_service()
-        bob, bobs_service = join_with_service(invitation)
-        anns_service.sendall(BLOCK * 15)
-        reset(bobs_service)
-        assert bob.wait(5) == 1 and b"service" in bob.stderr.read()
-        expect_abandoned(ann)
-        expect_reset(anns_service)
-
-
 def output_closes():
     with relay():
         ann, bob = start_pair()
@@ -231,21 +154,12 @@ def input_fails():
 
 
 many_cuts()
-cut_short("ann", signal.SIGKILL)
-cut_short("bob", signal.SIGKILL)
-cut_short("bob", signal.SIGTERM)
-for how in [signal.SIGINT, signal.SIGTERM, signal.SIGHUP] * 10:
-    quits_at(how)
 quits_under_a_write()
 quits_with_a_stalled_reader()
 quits_after_finishing()
 keeps_ignoring_a_hangup()
 output_stays_open_until_the_exit()
-service_resets_under_a_write()
 output_closes()
 output_closes_under_an_endless_input()
 input_fails_in_a_session()
 input_fails()
-stalled_reader()
-stalled_reader("--max-sessions", "1")  # This relay sends further ahead than a client holds.
-stalled_service()

@@ -5,7 +5,7 @@ import exec
 import net
 import settings
 import server/listener
-import ./client { ask, dial, number, open_session }
+import ./helpers { ask, dial, number, open_session }
 
 // A connection that stays open for as long as it's kept.
 type Caller { socket: net.Conn, connection: listener.Connection }
@@ -29,7 +29,7 @@ fn resumed(port: net.Port, token: Str) -> Caller {
 
 fn start_relay(port: net.Port, flags: [Text]) -> exec.Child {
   memory = exec.EnvVar { name: "STET_MEMORY", value: "480M" }
-  client.start_relay(port, flags, exec.Start { error: :pipe, settings: [memory] })
+  helpers.start_relay(port, flags, exec.Start { error: :pipe, settings: [memory] })
 }
 
 // Returns the number that the relay gave on standard error as it started.
@@ -61,14 +61,14 @@ fn every_end_can_connect(port: net.Port) {
   }
 
   for edit caller in callers[tokens.size..] { caller.check("ping", "ack 0 16384") }
-  client.stop_relay(server)
+  helpers.stop_relay(server)
 }
 
 // The sessions that don't fit need no memory, so asking for far too many doesn't stop the relay.
 fn starts_anyway(port: net.Port) {
   server = start_relay(port, ["--max-sessions", "100000"])
   _ = sessions_that_fit(server)
-  client.stop_relay(server)
+  helpers.stop_relay(server)
 }
 
 // What each connection in a crowd asks for. The relay hangs up on all but those that join.
@@ -105,7 +105,7 @@ fn a_crowd_gives_way(port: net.Port, request: Request, keeps_sending: Bool) {
     panic("the oldest didn't give way")
   }
 
-  client.stop_relay(server)
+  helpers.stop_relay(server)
 }
 
 // The relay is paused while the callers dial, so that it finds them all waiting at once.
@@ -119,7 +119,7 @@ fn a_burst_gets_in(port: net.Port) {
   _ = resumed(port, tokens[0])
   if crowd[0].connection.read_line(128) != "error busy" { panic("the oldest didn't give way") }
   crowd[999].check("resume {tokens[1]} 0", "resumed 0 16384")
-  client.stop_relay(server)
+  helpers.stop_relay(server)
 }
 
 fn main() {

@@ -6,7 +6,7 @@ import net
 import settings
 import tasks
 import server/listener
-import ./client { content, dial, number, open_session, resume, send_up_to }
+import ./helpers { content, dial, number, open_session, resume, send_up_to }
 
 // It's a stream's whole reserve, and more than the sockets hold.
 const stream_size = 4 << 20
@@ -100,9 +100,9 @@ fn cut_off(port: net.Port, ending: Ending, head_size: Size) -> Int {
 
 fn main() {
   port = settings.port("PORT") else panic("PORT isn't set")
-  server = client.start_relay(port, ["--max-sessions", "16", "--max-absence", "{max_absence}"])
+  server = helpers.start_relay(port, ["--max-sessions", "16", "--max-absence", "{max_absence}"])
   sizes =
     tasks.map(Ending.all, ending => tasks.map(head_sizes, size => cut_off(port, ending, size)))
   if sizes.flatten().all(size => size == stream_size) { panic("no download stalled") }
-  client.stop_relay(server)
+  helpers.stop_relay(server)
 }

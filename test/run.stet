@@ -6,7 +6,7 @@ import net
 import settings
 import tasks
 import server/listener
-import ./client { ask, content, data_frame, dial, number, open_session, resume, send_up_to }
+import ./helpers { ask, content, data_frame, dial, number, open_session, resume, send_up_to }
 
 const max_sessions = 4096
 const memory = 256 << 20
@@ -83,7 +83,7 @@ fn run_caller(port: net.Port, token: Str, stream: Int) -> Int {
 
 fn main() {
   port = settings.port("PORT") else panic("PORT isn't set")
-  server = client.start_relay(port, ["--max-sessions-per-address", "{max_sessions}"])
+  server = helpers.start_relay(port, ["--max-sessions-per-address", "{max_sessions}"])
 
   var tokens = List<Text>()
   dial(port, connection => {
@@ -101,5 +101,5 @@ fn main() {
   drops = tasks.map_index(2 * live_sessions, stream => run_caller(port, tokens[stream], stream))
   Console.print("{drops.size} streams survived {drops.sum()} drops, beside {held} stalled bytes")
 
-  client.stop_relay(server)
+  helpers.stop_relay(server)
 }

@@ -1,4 +1,5 @@
-// What the scripts share, to start the built relay and talk to it on real sockets.
+// What the Stet scripts in test/ and slow/ share, to start the built relay and speak its protocol
+// on real sockets.
 import exec
 import net
 import server/listener
@@ -34,9 +35,13 @@ pub fn data_frame(stream: Int, at: Int, size: Int) -> List<u8> {
 
 pub fn number(word: Str) -> Int { word.to_int() else panic("the relay sent a bad number") }
 
-pub fn dial<R: Owned, E>(port: net.Port, talk: fn(edit listener.Connection) -> R fails E) -> R {
+pub fn dial<R: Owned, E>(
+  port: net.Port,
+  timeout: Duration = 60s,
+  talk: fn(edit listener.Connection) -> R fails E,
+) -> R {
   socket = net.connect("127.0.0.1", port)
-  var connection = listener.wrap_outgoing(socket.id(), 60s)
+  var connection = listener.wrap_outgoing(socket.id(), timeout)
   talk(edit connection)
 }
 

@@ -4,8 +4,8 @@ import random
 import tasks
 import unix
 import server/scenarios { HostProcess, becomes_true, run_command, start_command, wait }
-import ./proxy { Fault, with_proxy }
-import ./stage { expect_success, invitation_of, relay_address, with_relay }
+import ./scenes/proxy { Fault, with_proxy, with_slow_proxy }
+import ./scenes/stage { expect_success, invitation_of, relay_address, with_relay }
 
 with scenarios
 
@@ -59,15 +59,15 @@ test "a client that can't start says why" {
   })
 }
 
-const bad_command_lines: [Str] = [
+const bad_command_lines: List<Text> = [
   "",
   "open",
   "open nowhere",
-  "open 127.0.0.1:8090 --give-up 999ms",
-  "join 127.0.0.1:8090",
-  "join 127.0.0.1:8090 é",
-  "open 127.0.0.1:8090 --max-absence 1h",
-  "--listen 127.0.0.1:9000 open 127.0.0.1:8090",
+  "open {relay_address} --give-up 999ms",
+  "join {relay_address}",
+  "join {relay_address} é",
+  "open {relay_address} --max-absence 1h",
+  "--listen 127.0.0.1:9000 open {relay_address}",
 ]
 
 test "a bad command line exits with 2" {
@@ -151,7 +151,7 @@ test "a connection that goes silent is replaced, and an idle one isn't" {
 
 // Ann's uplink is slow from `delay` on.
 fn with_slow_uplink(speed: Size, delay: Duration, scenario: fn(HostProcess, HostProcess)) {
-  with_relay([], () => with_proxy(9001, :slow(speed, Clock.monotonic() + delay), () => {
+  with_relay([], () => with_slow_proxy(9001, speed, Clock.monotonic() + delay, () => {
     (ann, bob) = start_pair("127.0.0.1:9001", relay_address)
     scenario(ann, bob)
   }))
@@ -214,7 +214,7 @@ test "a slow uplink is at least half used, however either end's input comes" {
   })
 }
 
-test "so is one that was fast until now" {
+test "a slow uplink that was fast until now is at least half used" {
   speed = each(200, 1000, 1200, 5000)
   with_slow_uplink(speed, 5s, (ann, bob) => {
     ann.type_bytes(noise(1, 200_000))
@@ -553,7 +553,7 @@ test "a client dials its service before the relay, and resets it if the relay is
 
     listener = stage.listen(9003)
     scenarios.partition([scenarios.host("far")])
-    ann = start_command("open far:8090 --to 127.0.0.1:9003")
+    ann = start_command("open far:{stage.relay_port} --to 127.0.0.1:9003")
     accepted = tasks.limit_waits(1s, () => Net.accept(listener))
     expect accepted is :ok(service) and read_to_end(service) is none
     expect ann.wait_for_exit(1s) == 1

@@ -1,12 +1,9 @@
 // These tests run the real main on a simulated network and clock. With the default settings, each
 // stream has a reserve of 16384 bytes.
 import server/scenarios { checkpoint, close, send_sigterm, wait, write_bytes, write_bytes_until }
+import ./scenes/stage { relay_address, with_relay }
 
 with scenarios
-
-fn with_relay(flags: [Str], scenario: fn()) {
-  scenarios.run(main, settings: ["--listen", "127.0.0.1:8090"] + flags, scenario)
-}
 
 // Sends text on the named connection, which stays open, and returns what arrives within a second.
 fn send(connection: Str, text: Str) -> Text {
@@ -361,7 +358,7 @@ test "room that a drop frees is announced to the other end at once" {
   })
 }
 
-test "so is room that a takeover frees" {
+test "room that a takeover frees is announced to the other end at once" {
   with_relay([], () => {
     tokens = connect_pair()
     (leaver, token, stayer) = each(("ann", tokens.ann, "bob"), ("bob", tokens.bob, "ann"))
@@ -676,7 +673,7 @@ test "a quit after an end has finished is like a bye, but the quitter can't retu
   })
 }
 
-test "an end that was away at such a quit still gets done" {
+test "an end that was away at a quit that's like a bye still gets done" {
   with_ended_streams(tokens => {
     if each(true, false) { _ = send("bob", "ack 1\n") }
     close("bob")
@@ -699,7 +696,7 @@ test "a quit before the other's end marker is acknowledged still abandons the se
   })
 }
 
-test "so does a quit before the quitter's own end marker" {
+test "a quit before the quitter's own end marker abandons the session" {
   with_relay(["--max-sessions", "1"], () => {
     tokens = connect_pair()
     _ = send("bob", "end 0\n")
@@ -748,7 +745,7 @@ fn small_relay() -> u8 {
 }
 
 fn with_small_relay(scenario: fn()) {
-  scenarios.run(small_relay, settings: ["--listen", "127.0.0.1:8090"], scenario)
+  scenarios.run(small_relay, settings: ["--listen", relay_address], scenario)
 }
 
 fn send_without_reading(connection: Str, text: Str) {
@@ -837,7 +834,7 @@ test "a relay with an option out of range names it, and exits with 2" {
 
 test "a relay whose port is taken exits with 1, and the one that holds it carries on" {
   with_relay([], () => {
-    expect scenarios.run_command("--listen 127.0.0.1:8090").exit_code == 1
+    expect scenarios.run_command("--listen {relay_address}").exit_code == 1
     _ = open("ann")
   })
 }

@@ -1,9 +1,10 @@
-// What the client's scenes are set up with.
+// What every scene is set up with. A scene runs the real main on a simulated network and clock.
 import net
 import server/scenarios { HostProcess, becomes_true }
-import ./main as program
+import ../main as program
 
-pub const relay_address = "127.0.0.1:8090"
+pub const relay_port: net.Port = 8090
+pub const relay_address: Text = "127.0.0.1:{relay_port}"
 
 pub fn with_relay(flags: [Str], scenario: fn()) {
   scenarios.run(program.main, settings: ["--listen", relay_address] + flags, scenario)

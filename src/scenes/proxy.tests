@@ -1,8 +1,9 @@
-// A proxy in front of a scene's relay, which breaks one client's connections.
+// Proxies in front of a scene's relay, which break or slow one client's connections.
 import net
 import random
 import tasks
 import server/scenarios { main_host }
+import ./stage { relay_port }
 
 pub type Fault =
   | healthy
@@ -12,20 +13,25 @@ pub type Fault =
   | silent_at(text: Text)
   // Every connection is cut after a random count of bytes, in both directions together.
   | cut_within(most: Size, seed: Int)
-  // From `starts` on, the client's bytes pass at `speed` a second. The relay's pass at once.
-  | slow(speed: Size, starts: MonotonicTime)
 
 pub fn with_proxy(port: net.Port, fault: Fault, scenario: fn()) {
-  tasks.cancel_when(scenario, () => main_host().run_function(() => serve(port, fault)))
+  with_server(port, listener => serve_with_fault(listener, fault), scenario)
 }
 
-fn serve(port: net.Port, take first_fault: Fault) {
-  :ok(listener) = Net.listen("127.0.0.1", port) else panic("the proxy can't listen")
-  if first_fault is :slow(speed, starts) { return serve_slowly(listener, speed, starts) }
+// From `starts` on, the client's bytes pass at `speed` a second. The relay's pass at once.
+pub fn with_slow_proxy(port: net.Port, speed: Size, starts: MonotonicTime, scenario: fn()) {
+  with_server(port, listener => serve_slowly(listener, speed, starts), scenario)
+}
+
+fn with_server(port: net.Port, serve: concurrent fn(net.Conn), scenario: fn()) {
+  tasks.cancel_when(scenario, () => main_host().run_function(() => serve(stage.listen(port))))
+}
+
+fn serve_with_fault(listener: net.Conn, take first_fault: Fault) {
   var fault = first_fault, silent = List<net.Conn>()
   var rng = random.new(if fault is :cut_within(_, seed) { seed } else { 0 })
   while Net.accept(listener) is :ok(caller) {
-    :ok(relay) = Net.connect("127.0.0.1", 8090) else continue
+    :ok(relay) = Net.connect("127.0.0.1", relay_port) else continue
     budget = if fault is :cut_within(most, _) { rng.below(most + 1) } else { Int.max_value() }
     if not forward(caller, relay, fault, budget) { continue }
     if fault is :cut_at(_, instead) {
@@ -61,7 +67,7 @@ fn forward(caller: net.Conn, relay: net.Conn, fault: Fault, budget: Int) -> Bool
 fn serve_slowly(listener: net.Conn, speed: Size, starts: MonotonicTime) {
   var next = Net.accept(listener)
   while replace(edit next, :closed) is :ok(caller) {
-    :ok(relay) = Net.connect("127.0.0.1", 8090) else return
+    :ok(relay) = Net.connect("127.0.0.1", relay_port) else return
     next = tasks.cancel_when(
       () => Net.accept(listener),
       () => {

@@ -1,191 +1,17 @@
-// These tests run the real main on a simulated network and clock. With the default settings, each
-// stream has a reserve of 16384 bytes.
-import server/scenarios { checkpoint, close, send_sigterm, wait, write_bytes, write_bytes_until }
+// These tests run the real main on a simulated network and clock.
+import server/scenarios { checkpoint, close, send_sigterm, wait, write_bytes }
+import ./scenes/relay/by_hand {
+  Tokens, connect_pair, expect_error, join, open, receive, send, send_without_reading,
+}
 import ./scenes/stage { relay_address, with_relay }
 
 with scenarios
-
-// Sends text on the named connection, which stays open, and returns what arrives within a second.
-fn send(connection: Str, text: Str) -> Text {
-  write_bytes(connection, text, 1s).bytes().utf8_lossy()
-}
-
-fn receive(connection: Str) -> Text { send(connection, "") }
-
-// Expects that the relay answers `text` with nothing but this error, and hangs up.
-fn expect_error(connection: Str, text: Str, reason: Str) {
-  reply = write_bytes(connection, text, 1s)
-  expect reply.bytes().utf8_lossy() == "error {reason}\n"
-  expect reply.is_closed()
-}
-
-data Tokens { ann: Text, bob: Text }
-
-// Returns the opener's token, and the invitation.
-fn open(connection: Str) -> (Text, Text) {
-  reply = send(connection, "open\n")
-  ["opened", token, invitation] = reply.words().list() else panic("no session was opened")
-  (token, invitation)
-}
-
-fn join(connection: Str, invitation: Str) -> Text {
-  reply = send(connection, "join {invitation}\n")
-  ["joined", token] = reply.words().list() else panic("the invitation was refused")
-  token
-}
-
-// Opens a session, and seats its ends on the two connections.
-fn connect_pair(ann: Str = "ann", bob: Str = "bob") -> Tokens {
-  (token, invitation) = open(ann)
-  tokens = Tokens { ann: token, bob: join(bob, invitation) }
-  expect send(ann, "resume {tokens.ann} 0\n").starts_with("resumed 0")
-  expect send(bob, "resume {tokens.bob} 0\n").starts_with("resumed 0")
-  tokens
-}
-
-test "callers that open at once get different tokens, until the relay is full" {
-  with_relay(["--max-sessions", "2"], () => {
-    replies = simulate(only: [], () => tasks.map_index(3, i => send("caller-{i}", "open\n")))
-    expect replies.count(reply => reply == "error too_many_sessions\n") == 1
-
-    var tokens = Set<Text>()
-    for reply in replies {
-      if reply.words().list() is ["opened", token, invitation] {
-        tokens.add(token)
-        tokens.add(invitation)
-      }
-    }
-
-    expect tokens.size == 4
-  })
-}
 
 test "a caller that doesn't speak the protocol is turned away" {
   with_relay([], () => {
     expect_error("unknown", "hello\n", "bad_request")
     expect_error("early", "quit\n", "bad_request")
     expect_error("endless", "x".repeat(200), "bad_request")
-  })
-}
-
-test "an invitation can be retried until it's used, and only the latest token counts" {
-  with_relay([], () => {
-    (_, invitation) = open("ann")
-    lost = join("bob", invitation)
-    token = join("bob-2", invitation)
-    expect_error("bob", "resume {lost} 0\n", "unknown_token")
-    expect send("bob-2", "resume {token} 0\n").starts_with("resumed 0")
-    expect_error("eve", "join {invitation}\n", "unknown_token")
-  })
-}
-
-test "the connection that joined last may join again, and an older one can't probe it" {
-  with_relay([], () => {
-    (_, invitation) = open("ann")
-    for name in ["eve", "bob"] { _ = receive(name) }
-    lost = join("bob-2", invitation)
-    token = join("bob-2", invitation)
-    expect_error("eve", "join 1-{"00".repeat(16)}\n", "unknown_token")
-    expect_error("bob-3", "resume {lost} 0\n", "unknown_token")
-    expect send("bob-2", "resume {token} 0\n") == "resumed 0 16384\n"
-    expect_error("bob", "join {invitation}\n", "unknown_token")
-  })
-}
-
-test "a late join on an older connection is refused, and the newer one's token stands" {
-  with_relay([], () => {
-    (_, invitation) = open("ann")
-    _ = receive("bob")
-    token = join("bob-2", invitation)
-    expect_error("bob", "join {invitation}\n", "replaced")
-    expect send("bob-2", "resume {token} 0\n") == "resumed 0 16384\n"
-    expect_error("bob-3", "join {invitation}\n", "unknown_token")
-  })
-}
-
-type Dial = Int where 0 <= it <= 2
-
-// Bob dials three times. Each connection joins, or resumes with a token that Bob had by then, and
-// then sends bytes. The network decides whose next request arrives.
-test "nothing on an older connection undoes what a newer one did" (steps: List<(Dial, Bool)>) {
-  with_relay([], () => {
-    (_, invitation) = open("ann")
-    for dial in 0..3 { _ = receive("bob-{dial}") }
-
-    var tokens = List.filled(3, Text()), resumed = Set<Dial>(), closed = Set<Dial>()
-    var newest = 0, sent = 0
-    for (dial, prefers_resume) in steps {
-      if closed.has(dial) { continue }
-      request = if resumed.has(dial) {
-        "data {sent} 1\n!"
-      } else if prefers_resume and tokens[dial] != "" {
-        "resume {tokens[dial]} 0\n"
-      } else {
-        "join {invitation}\n"
-      }
-
-      reply = send("bob-{dial}", request)
-      if reply.starts_with("error ") {
-        expect dial < newest or (request.starts_with("join") and not resumed.is_empty())
-        closed.add(dial)
-        continue
-      }
-
-      expect dial >= newest
-      newest = dial
-      match reply.words().list() {
-        ["joined", token] => for later in dial..3 { tokens[later] = token }
-        ["resumed", _, _] => _ = resumed.add(dial)
-        else => sent += 1
-      }
-    }
-
-    token = if tokens[newest] == "" { join("last", invitation) } else { tokens[newest] }
-    expect send("last", "resume {token} 0\n") == "resumed {sent} 16384\n"
-  })
-}
-
-test "only an end's own token resumes it" {
-  with_relay([], () => {
-    (token, invitation) = open("ann")
-    (other, _) = open("eve")
-    expect_error("eve", "resume 1{other.trim_prefix("2")} 0\n", "unknown_token")
-    expect_error("no-secret", "resume 1- 0\n", "unknown_token")
-    expect_error("invited", "resume {invitation} 0\n", "unknown_token")
-    expect_error("uninvited", "join {token}\n", "unknown_token")
-  })
-}
-
-type Secret = no_session | unused | busy | ended
-
-test "a caller without a token is told the same, whatever the session holds" {
-  with_relay([], () => {
-    secret = each(Secret.all)
-    if secret is :unused { _ = open("ann") }
-    if secret is :busy | :ended {
-      _ = connect_pair()
-      _ = send("ann", "data 0 5\nhello")
-      _ = send("bob", "ack 2\n")
-    }
-
-    if secret is :ended { _ = send("ann", "end 5\n") }
-
-    guess = "1-{"00".repeat(16)}"
-    expect_error("eve", "join {guess}\n", "unknown_token")
-    for position in 0..8 {
-      expect_error("eve-{position}", "resume {guess} {position}\n", "unknown_token")
-    }
-  })
-}
-
-test "a newer connection takes over, and a late resume on an older one doesn't" {
-  with_relay([], () => {
-    tokens = connect_pair()
-    expect send("delayed", "resume {tokens.ann}") == ""
-    expect send("newest", "resume {tokens.ann} 0\n").starts_with("resumed 0")
-    expect_error("ann", "", "replaced")
-    expect_error("delayed", " 0\n", "replaced")
-    expect not write_bytes("newest", "", 1s).is_closed()
   })
 }
 
@@ -230,32 +56,6 @@ test "a resume from an impossible position leaves the session and its connection
     _ = send("ann", "data 5 1\n!")
     expect receive("bob") == "data 5 1\n!"
     expect send("bob-2", "resume {tokens.bob} 2\n") == "resumed 0 16384\ndata 2 4\nllo!"
-  })
-}
-
-test "data that an older connection finishes after a takeover is refused" {
-  with_relay([], () => {
-    tokens = connect_pair()
-    expect send("ann", "data 0 3\nol") == ""
-    _ = send("ann-2", "resume {tokens.ann} 0\n")
-    expect_error("ann", "d", "replaced")
-    _ = send("ann-2", "data 0 3\nnew")
-    expect receive("bob") == "data 0 3\nnew"
-  })
-}
-
-test "when a takeover races with the older connection's data, its answer is final" {
-  with_relay([], () => {
-    tokens = connect_pair()
-    _ = receive("ann-2")
-    (_, answer) = simulate(
-      only: [],
-      () => tasks.all(
-        () => send("ann", "data 0 3\nold"),
-        () => send("ann-2", "resume {tokens.ann} 0\n"),
-      ),
-    )
-    expect receive("bob") == if answer.starts_with("resumed 3") { "data 0 3\nold" } else { "" }
   })
 }
 
@@ -365,23 +165,6 @@ test "room that a takeover frees is announced to the other end at once" {
     for name in [leaver, stayer] { _ = send(name, "want 1000000000\n") }
     expect send("newer", "resume {token} 0\n") == "resumed 0 16384\n"
     expect receive(stayer) == "ack 0 8404992\n"
-  })
-}
-
-test "a caller whose download has stalled can still upload, and can be replaced" {
-  with_relay([], () => {
-    tokens = connect_pair()
-    _ = send("ann", "want 400000\n")
-    for at in 0..400_000 by 50_000 { _ = send("ann", "data {at} 50000\n{"x".repeat(50_000)}") }
-
-    // This returns without reading, so the relay's writes to bob stay blocked.
-    _ = write_bytes_until("bob", "data 0 4\nstop", 0s, _ => true)
-    expect receive("ann") == "data 0 4\nstop"
-
-    replay = send("bob-2", "resume {tokens.bob} 10\n")
-    expect replay.starts_with("resumed 4 16384\ndata 10 65536\n")
-    expect replay.count("x") == 399_990
-    expect write_bytes("bob", "", 1s).is_closed()
   })
 }
 
@@ -746,10 +529,6 @@ fn small_relay() -> u8 {
 
 fn with_small_relay(scenario: fn()) {
   scenarios.run(small_relay, settings: ["--listen", relay_address], scenario)
-}
-
-fn send_without_reading(connection: Str, text: Str) {
-  _ = write_bytes_until(connection, text, 0s, _ => true)
 }
 
 // What a connection in a crowd does before it settles down to hold its place.

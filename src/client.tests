@@ -1,23 +1,15 @@
 // These tests run real clients and a real relay on a simulated network and clock.
 import net
-import random
-import tasks
 import unix
 import server/scenarios { HostProcess, becomes_true, run_command, start_command, wait }
+import ./scenes/client/clients {
+  expect_success, invitation_of, noise, notices, one_outage, read_to_end, send_all, start_pair,
+  with_faults,
+}
 import ./scenes/proxy { Fault, with_proxy, with_slow_proxy }
-import ./scenes/stage { expect_success, invitation_of, relay_address, with_relay }
+import ./scenes/stage { relay_address, with_relay }
 
 with scenarios
-
-fn start_pair(ann_dials: Str, bob_dials: Str) -> (HostProcess, HostProcess) {
-  ann = start_command("open {ann_dials}")
-  (ann, start_command("join {bob_dials} {invitation_of(ann)}"))
-}
-
-fn send_all(process: HostProcess, bytes: [u8]) {
-  process.type_bytes(bytes)
-  process.close_input()
-}
 
 test "a stream waits for the second end, and a finished session is freed" {
   with_relay(["--max-sessions", "1"], () => {
@@ -85,67 +77,6 @@ test "a client whose output fails quits and exits with 1, and so the other end e
     expect bob.wait_for_exit(1s) == 1
     expect notices(bob) == ["error:"] and bob.stderr().contains("standard output")
     expect ann.wait_for_exit(5s) == 1 and ann.stderr().contains("abandoned")
-  })
-}
-
-// Starts a session whose ends each reach the relay through a proxy with a fault.
-fn with_faults(anns: Fault, bobs: Fault, scenario: fn(HostProcess, HostProcess)) {
-  with_relay([], () => with_proxy(9001, anns, () => with_proxy(9002, bobs, () => {
-    (ann, bob) = start_pair("127.0.0.1:9001", "127.0.0.1:9002")
-    scenario(ann, bob)
-  })))
-}
-
-// The first word of each line on standard error, apart from the invitation's.
-fn notices(process: HostProcess) -> List<Text> {
-  printed = process.stderr()
-  printed.lines().map(line => "{line.cut(' ').0}").filter(word => word != "invitation")
-}
-
-const one_outage: List<Text> = ["reconnecting", "reconnected"]
-
-test "a client carries on after any reply is lost, or is replaced by busy or replaced" {
-  lost = each("opened", "joined", "resumed", "ack", "data", "end", "done")
-  fault = Fault.cut_at(lost, each("", "error busy\n", "error replaced\n", "erro"))
-  with_faults(fault, fault, (ann, bob) => {
-    send_all(ann, "abc")
-    send_all(bob, "xy")
-    expect_success(ann, "xy")
-    expect_success(bob, "abc")
-    expect ann.stderr().count("invitation") == 1
-    expect notices(ann) == if lost == "joined" { [] } else { one_outage }
-    expect notices(bob) == if lost == "opened" { [] } else { one_outage }
-  })
-}
-
-fn noise(seed: Int, size: Size) -> List<u8> {
-  var rng = random.new(seed)
-  List.filled_by(size, _ => u8(rng.below(256)))
-}
-
-test "both streams arrive whole, wherever connections are cut" {
-  (size, most) = each((100, 300), (200_000, 50_000))
-  seed = each(0..4)
-  with_faults(:cut_within(most, seed), :cut_within(most, seed + 4), (ann, bob) => {
-    send_all(ann, noise(1, size))
-    send_all(bob, noise(2, size))
-    expect_success(ann, noise(2, size))
-    expect_success(bob, noise(1, size))
-  })
-}
-
-test "a connection that goes silent is replaced, and an idle one isn't" {
-  with_faults(:healthy, :silent_at("data 1 1"), (ann, bob) => {
-    ann.type_text("a")
-    wait(1s)
-    expect bob.stdout() == "a"
-    ann.type_text("b")
-    wait(13s)
-    expect bob.stdout() == "a" and bob.stderr() == ""
-    wait(3s)
-    expect bob.stdout() == "ab" and notices(bob) == one_outage
-    wait(70s)
-    expect notices(bob) == one_outage and notices(ann).is_empty()
   })
 }
 
@@ -236,155 +167,6 @@ test "a fast link never holds back a byte, however many come one at a time" {
   })
 }
 
-test "a client gives up when an outage has lasted --give-up, though its input is open" {
-  with_relay([], () => {
-    doomed = start_command("--listen 127.0.0.1:9000")
-    wait(1s)
-    ann = start_command("open 127.0.0.1:9000 --give-up 3s")
-    wait(10s)
-    doomed.signal(:kill)
-    expect ann.wait_for_exit(2900ms) is none
-    expect ann.wait_for_exit(500ms) == 1
-    expect notices(ann) == ["reconnecting", "error:"] and ann.stderr().contains("gave up")
-  })
-}
-
-test "a client dials again at once, and then with waits that grow to at most 2 s" {
-  with_relay([], () => {
-    listener = stage.listen(9000)
-    ann = start_command("open 127.0.0.1:9000")
-    var times = List<MonotonicTime>()
-    for _ in 0..20 {
-      :ok(caller) = Net.accept(listener) else panic("Ann didn't dial")
-      expect caller.next() == "open\n"
-      times.push(Clock.monotonic())
-    }
-
-    // The simulated network adds a little to each wait.
-    waits = List.filled_by(19, i => times[i + 1] - times[i])
-    expect waits[0] < 20ms and waits[1] < waits[4] and waits[4] < waits[18]
-    expect waits.all(time => time < 2s + 20ms)
-    expect notices(ann) == ["reconnecting"]
-  })
-}
-
-const sign_in_page = "HTTP/1.1 400 Bad Request\r\n"
-
-// Answers the next dial, and waits for the client to hang up.
-fn answer_dial(listener: net.Conn, answer: [u8]) {
-  :ok(caller) = tasks.limit_waits(3s, () => Net.accept(listener)) else return
-  _ = caller.next()
-  _ = Net.write(caller, answer)
-  _ = read_to_end(caller)
-}
-
-// Bob has Ann's `a`, and then his connection is cut.
-fn cut_bob_off(bobs_flags: Str) -> (HostProcess, HostProcess) {
-  var ends = List<HostProcess>()
-  with_proxy(9002, :healthy, () => {
-    (ann, bob) = start_pair(relay_address, "127.0.0.1:9002 {bobs_flags}")
-    ann.type_text("a")
-    bob.close_input()
-    expect becomes_true(1s, () => bob.stdout() == "a")
-    ends = [ann, bob]
-  })
-
-  (ends[0], ends[1])
-}
-
-test "a sign-in page, or an overlong line, is only a failed dial" {
-  with_relay([], () => {
-    (ann, bob) = cut_bob_off("")
-    listener = stage.listen(9002)
-    answer_dial(listener, sign_in_page)
-    answer_dial(listener, "x".repeat(999))
-    Net.close(listener)
-    with_proxy(9002, :healthy, () => {
-      send_all(ann, "b")
-      expect_success(bob, "ab")
-      expect_success(ann, "")
-      expect bob.stderr() == "reconnecting to the relay\nreconnected to the relay\n"
-    })
-  })
-}
-
-test "a client gives up on a sign-in page at --give-up, or at once on its first connection" {
-  with_relay([], () => {
-    (_, bob) = cut_bob_off("--give-up 3s")
-    listener = stage.listen(9002)
-    tasks.cancel_when(
-      () => {
-        expect bob.wait_for_exit(2900ms) is none
-        expect bob.wait_for_exit(500ms) == 1
-        expect bob.stderr().contains("gave up") and not bob.stderr().contains("Bad Request")
-        expect start_command("open 127.0.0.1:9002").wait_for_exit(100ms) == 1
-      },
-      () => while not tasks.is_canceled() {
-        answer_dial(listener, sign_in_page) catch _ {}
-      },
-    )
-  })
-}
-
-type Count = Int where 0 <= it <= 2
-
-// No line of the protocol has an `é`, however it starts.
-test "junk only ends a client on its first connection, or once that one has resumed" (
-  joins: Bool,
-  earlier_dials: Count,
-  good_replies: Count,
-  start: List<u8>,
-  is_overlong: Bool,
-) {
-  with_relay([], () => {
-    listener = stage.listen(9000)
-    client = start_command(if joins { "join 127.0.0.1:9000 1-zz" } else { "open 127.0.0.1:9000" })
-    for _ in 0..earlier_dials { _ = Net.accept(listener) }
-
-    replies = [if joins { "joined token\n" } else { "opened token 1-zz\n" }, "resumed 0 16384\n"]
-    ending = if is_overlong { "é".repeat(100) } else { "é\r\n" }
-    answer_dial(listener, concat([replies[..good_replies].join(""), start.cut('\n').0, ending]))
-
-    is_fatal = earlier_dials == 0 or good_replies == 2
-    expect (tasks.limit_waits(3s, () => Net.accept(listener)) is :timed_out) == is_fatal
-    expect client.exit_code() == if is_fatal { 1 } else { none }
-    expect not client.stderr().contains("é")
-  })
-}
-
-// What a relay sends in place of a reply, and the reason that the client then gives.
-const fatal_replies: [(Str, Str, Str)] = [
-  ("joined", "joined secret secret\n", "isn't part of the protocol"),
-  ("joined", "error too_many_sessions\n", "too_many_sessions"),
-  ("resumed", "joined secret\n", "out of turn"),
-  ("resumed", "resumed 1 16384\n", "impossible position"),
-  ("data", "done\n", "out of turn"),
-  ("data", "data 1 1\nx", "aren't the next"),
-  ("data", "end 1\n", "isn't after the last byte"),
-  ("data", "ack 0 1\n", "impossible position"),
-  ("data", "error bad_position\n", "bad_position"),
-]
-
-test "any other error, or a reply that the protocol rules out, ends a client" {
-  (lost, reply, reason) = each(fatal_replies)
-  with_faults(:healthy, :cut_at(lost, reply), (ann, bob) => {
-    bob.close_input()
-    send_all(ann, "abc")
-    expect bob.wait_for_exit(1s) == 1 and bob.stdout() == ""
-    expect bob.stderr().contains(reason) and not bob.stderr().contains("secret")
-    expect ann.wait_for_exit(5s) is none
-  })
-}
-
-test "on a later connection too, a line of the protocol can end a client" {
-  (reply, reason) = each(("done\n", "out of turn"), ("error unknown_token\n", "unknown_token"))
-  with_relay([], () => {
-    (_, bob) = cut_bob_off("")
-    answer_dial(stage.listen(9002), reply)
-    expect bob.wait_for_exit(1s) == 1 and bob.stderr().contains(reason)
-  })
-}
-
 // Bob carries a service, whose connection the scenario gets.
 fn with_service(fault: Fault, scenario: fn(HostProcess, HostProcess, net.Conn)) {
   with_relay(["--max-absence", "2s"], () => with_proxy(9002, fault, () => {
@@ -394,18 +176,6 @@ fn with_service(fault: Fault, scenario: fn(HostProcess, HostProcess, net.Conn)) 
     scenario(ann, bob, service)
     expect tasks.limit_waits(1s, () => Net.accept(listener)) is :timed_out
   }))
-}
-
-// Returns none unless the stream ends cleanly.
-fn read_to_end(service: net.Conn) -> List<u8>? {
-  var bytes = List<u8>()
-  loop {
-    match Net.read(service, edit bytes, 65_536) {
-      :ok(_) => {}
-      :closed => return bytes
-      else => return none
-    }
-  }
 }
 
 test "a service keeps one connection through a break, and can read to the end and then answer" {

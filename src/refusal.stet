@@ -1,5 +1,5 @@
-// Why the relay turns a request down. The caller is sent the case's name and is disconnected, and
-// its session stays as it was.
+// Why the relay hangs up on a caller, who is sent the case's name. `expired` and `abandoned` say
+// that its session has gone. After any other, the session is as it was.
 pub type Refusal =
   | bad_request  // It isn't part of the protocol, or not at this point.
   | busy         // There's no room for this connection, which hasn't resumed.

@@ -61,7 +61,7 @@ pub type Relay {
     }
   }
 
-  claim every method except [expire, handle, resume, finish_request] {
+  claim every method except [expire, handle, resume, finish_request, free] {
     every id, _ in old @sessions { @sessions.has(id) }
   }
 
@@ -295,12 +295,27 @@ fn Relay.finish_request(edit self, id: SessionId) {
     identical(self, old self)
   }
 
-  announce(id)
   if @sessions.get(id) is some(session) and session.is_over() {
-    if session.last_connection() is some(connection) { @farewells[connection] = :abandoned }
-    @lent -= session.loan()
-    @sessions.swap_remove(id)
+    @free(id, :abandoned)
+  } else {
+    announce(id)
   }
+}
+
+// Removes a session and repays its loan. Any connection that's left in it is woken, to be told why.
+fn Relay.free(edit self, id: SessionId, reason: Refusal) {
+  proved require @sessions.has(id)
+  claim announce(id) called and not @sessions.has(id) and @differs_only_in(id, old self)
+  claim every connection: ConnectionNumber {
+    is_left = (old @sessions)[id].last_connection() == connection
+    @farewells.get(connection) == if is_left { reason } else { (old @farewells).get(connection) }
+  }
+
+  session = @sessions[id]
+  if session.last_connection() is some(connection) { @farewells[connection] = reason }
+  @lent -= session.loan()
+  @sessions.swap_remove(id)
+  announce(id)
 }
 
 // Returns none if there's nothing to send.
@@ -362,27 +377,42 @@ pub fn Relay.expire(edit self, now: MonotonicTime) {
     }
   }
 
-  max_absence = @limits.max_absence
-  for id, session in @sessions {
-    invariant every seen, each in @sessions {
-      _rest.has(seen) or not each.has_expired(now, max_absence) or announce(seen) called
+  expired = @find_expired(now)
+  for id in expired {
+    invariant every each: SessionId {
+      @sessions.has(each)
+        == ((old @sessions).has(each) and (_rest.has(each) or not expired.has(each)))
     }
 
-    invariant every seen, each in @sessions {
-      if each.has_expired(now, max_absence) and each.last_connection() is some(connection) {
-        _rest.has(seen) or @farewells.get(connection) is some(:expired)
+    invariant every each, session in @sessions { identical((old @sessions).get(each), session) }
+    invariant every each, _ in old @sessions { @sessions.has(each) or announce(each) called }
+
+    invariant every each, session in old @sessions {
+      if not @sessions.has(each) and session.last_connection() is some(connection) {
+        @farewells.get(connection) is some(:expired)
       }
     }
 
-    if session.has_expired(now, max_absence) {
-      if session.last_connection() is some(connection) { @farewells[connection] = :expired }
-      announce(id)
-    }
+    @free(id, :expired)
+  }
+}
+
+fn Relay.find_expired(self, now: MonotonicTime) -> Set<SessionId> {
+  claim every id in result { @sessions.has(id) }
+  claim every id, session in @sessions {
+    result.has(id) == session.has_expired(now, @limits.max_absence)
   }
 
-  @sessions.retain((_, session) => not session.has_expired(now, max_absence))
-  @lent = 0
-  for _, session in @sessions { @lent += session.loan() }
+  var expired = Set<SessionId>()
+  for id, session in @sessions {
+    invariant every seen, each in @sessions {
+      expired.has(seen) == (not _rest.has(seen) and each.has_expired(now, @limits.max_absence))
+    }
+
+    if session.has_expired(now, @limits.max_absence) { expired.add(id) }
+  }
+
+  expired
 }
 
 // Lets a session that has changed borrow from the pool, or repay it.

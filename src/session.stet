@@ -205,10 +205,10 @@ pub fn Session.leave(edit self, seat: Seat, now: MonotonicTime) {
 pub fn Session.has_expired(self, now: MonotonicTime, max_absence: Duration) -> Bool {
   claim result == @seen_by(:opener).has_expired(now, max_absence)
 
-  is_abandoned = @ends.any(end => end.presence is :quit)
+  has_an_end_quit = @ends.any(end => end.presence is :quit)
   @ends.all(end => end.is_gone(now, max_absence))
     or @ends.any(
-      end => end.is_gone(now, max_absence) and (is_abandoned or end.outgoing.is_acknowledged())
+      end => end.is_gone(now, max_absence) and (has_an_end_quit or end.outgoing.is_acknowledged())
     )
 }
 
@@ -287,7 +287,6 @@ pub fn Session.is_done(self) -> Bool {
 // end that quits doesn't take back what the relay has accepted from it.
 pub fn Session.is_over(self) -> Bool {
   claim result == @seen_by(:opener).is_over()
-  claim if result { @is_done() or @ends.any(end => end.presence is :quit) }
   claim if result {
     every side: Side { @seen_by(side).can_go_harmlessly() }
   }

@@ -2,7 +2,8 @@
 must not panic
 
 import ./backlog { Backlog, max_position }
-import ./stream { Segment, max_data_size }
+import ./rules
+import ./stream { Segment, count_positions, max_data_size }
 import ./wire { Violation }
 
 // A relay can be set up to send any amount ahead, and has to be read even while the output stalls,
@@ -20,7 +21,7 @@ pub type Download {
   cursor: Size = 0,  // How far the relay has sent.
   acked: Size = 0,
 }
-  claim @acked <= @written <= @backlog.end + if @is_ended { 1 } else { 0 }
+  claim @acked <= @written <= rules.positions(@backlog.end, @is_ended)
   // Exactly the bytes that are still to be written are kept.
   claim @backlog.start == min(@written, @backlog.end)
   claim @backlog.end - @backlog.start < @capacity + max_data_size
@@ -84,9 +85,9 @@ pub fn Download.receive(edit self, segment: Segment) fails Violation {
 
   claim if segment is :data(_, _) { @is_ended == old @is_ended }
 
+  last = if @is_ended { @backlog.end } else { max_position }
   match segment {
     :data(at, bytes) => {
-      last = if @is_ended { @backlog.end } else { max_position }
       if not @may_come_next(at) or bytes.size > min(last - at, max_data_size) {
         fail :misplaced_data
       }
@@ -97,7 +98,6 @@ pub fn Download.receive(edit self, segment: Segment) fails Violation {
       }
     }
     :end(at) => {
-      last = if @is_ended { @backlog.end } else { max_position }
       if not @may_come_next(at) or not (@backlog.end <= at <= last) { fail :misplaced_end }
       @cursor = at + 1
       @is_ended = at == @backlog.end
@@ -108,9 +108,7 @@ pub fn Download.receive(edit self, segment: Segment) fails Violation {
 // A relay that's repeating bytes jumps ahead when it hears that they've been written.
 fn Download.may_come_next(self, at: Size) -> Bool { @cursor <= at <= max(@cursor, @acked) }
 
-pub fn Download.has_output(self) -> Bool {
-  @written < @backlog.end + if @is_ended { 1 } else { 0 }
-}
+pub fn Download.has_output(self) -> Bool { @written < count_positions(@backlog.end, @is_ended) }
 
 // Returns what's to be written out next. It stays here until `mark_written`.
 pub fn Download.next_output(self) -> Segment? {
@@ -118,15 +116,13 @@ pub fn Download.next_output(self) -> Segment? {
     some(:data(at, bytes)) =>
       at == @written and bytes.size > 0 and appears_at(@history(), bytes, at)
     some(:end(at)) => @is_ended and at == @written == @history().size
-    none => @written == @history().size + if @is_ended { 1 } else { 0 }
+    none => @written == rules.positions(@history().size, @is_ended)
   }
 
+  if not @has_output() { return none }
   at = @backlog.start
-  if at < @backlog.end {
-    return :data(at, @backlog.slice(at, min(at + max_data_size, @backlog.end)))
-  }
-
-  if @is_ended and not @is_written() { :end(at) } else { none }
+  if at == @backlog.end { return :end(at) }
+  :data(at, @backlog.slice(at, min(at + max_data_size, @backlog.end)))
 }
 
 // Moves past a segment that `next_output` returned.

@@ -200,10 +200,12 @@ pub spec fn View.has_expired(self, now: MonotonicTime, max_absence: Duration) ->
     or (is_peer_gone and (@me.presence is :quit or @peer.outgoing.acked == @peer.outgoing.size()))
 }
 
-// How many positions the stream has, counting its end marker.
-spec fn Flow.size(self) -> Int {
-  @bytes.size + if @is_ended { 1 } else { 0 }
+// How many positions a stream of `size` bytes has, counting its end marker.
+pub spec fn positions(size: Int, is_ended: Bool) -> Int {
+  if is_ended { size + 1 } else { size }
 }
+
+spec fn Flow.size(self) -> Int { positions(@bytes.size, @is_ended) }
 
 // Where the receiver's next segment ends. It's the cursor if there's nothing to send.
 spec fn Flow.next_cursor(self) -> Int {

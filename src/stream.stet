@@ -18,6 +18,11 @@ const share_divisor = 16
 // A part of a stream, as it travels to or from the relay.
 pub type Segment = data(at: Size, bytes: List<u8>) | end(at: Size)
 
+// How many positions a stream of `size` bytes has, counting its end marker if it has one.
+pub fn count_positions(size: Position, is_ended: Bool) -> Size {
+  size + if is_ended { 1 } else { 0 }
+}
+
 pub type Stream {
   backlog: Backlog = Backlog(),
   pub readonly is_ended: Bool = false,
@@ -31,7 +36,7 @@ pub type Stream {
   pub readonly reserve: Memory,
   pub readonly loan: Memory = 0,  // What it has borrowed from the relay's pool.
 }
-  claim @acked <= @cursor <= @furthest <= @backlog.end + if @is_ended { 1 } else { 0 }
+  claim @acked <= @cursor <= @furthest <= rules.positions(@backlog.end, @is_ended)
   // There's memory for every byte that the sender was told it may send.
   claim @backlog.end <= @limit <= @backlog.start + @reserve + @loan
   // Exactly the unacknowledged bytes are kept.
@@ -68,9 +73,7 @@ pub spec fn Stream.flow(self) -> Flow {
 }
 
 // How much the relay has taken from the sender.
-pub fn Stream.received(self) -> Size {
-  @backlog.end + if @is_ended { 1 } else { 0 }
-}
+pub fn Stream.received(self) -> Size { count_positions(@backlog.end, @is_ended) }
 
 // Whether the receiver has confirmed all that the relay has taken so far.
 pub fn Stream.is_acknowledged(self) -> Bool { @acked == @received() }

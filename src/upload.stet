@@ -2,6 +2,7 @@
 must not panic
 
 import ./backlog { Backlog, max_position }
+import ./rules
 import ./stream { Segment, max_data_size }
 import ./wire { Progress, Violation }
 
@@ -21,7 +22,7 @@ pub type Upload {
   pub readonly limit: Size = 0,
   wanted: Size = 0,
 }
-  claim @relayed <= @cursor <= @furthest <= @backlog.end + if @is_ended { 1 } else { 0 }
+  claim @relayed <= @cursor <= @furthest <= rules.positions(@backlog.end, @is_ended)
   // Exactly the bytes that the relay may lack are kept.
   claim @backlog.start == min(@relayed, @backlog.end)
 

@@ -17,7 +17,6 @@
 ## Other rules that a user would notice
 - Anyone who can reach the relay may open a session.
 - Whoever can read the traffic to the relay can read a token and take that end over.
-- Sessions don't survive a restart of the relay.
 - A lost `opened` leaves a session behind, which counts against the limits until it expires.
 - An invitation can be used again until the second end first resumes, in case `joined` was lost. That takes the same connection or a newer one, and each use cancels the token from the one before.
 - A connection is newer if the relay accepted it later. A resume or a `join` that arrives late on an older one is refused with `replaced`. But a wrong invitation, or one whose end has resumed, is always `unknown_token`.
@@ -28,14 +27,10 @@
 - A limit never falls during a connection. A drop or a resume takes back borrowed room that wasn't used, and forgets the `want`.
 - Room that my own session frees, as when the other end drops, is announced at once. Room that other sessions free reaches a paused sender at the next message in its own session, which may be a `ping`.
 - An end that has never resumed counts as away from the moment of `open`.
-- A `quit` doesn't take back what the relay has acknowledged. So if I send a byte and quit before anyone joins, my invitation still works, and my session keeps its place for `--max-absence`. A connected receiver that has stalled keeps it for as long as it stalls.
-- Once an end has quit, its token gets `unknown_token`, even while its session waits for the other end. Bytes that are sent to it meanwhile are acknowledged and dropped.
 - No address has a cap on its connections, since the callers behind it may not be the same person.
-- A connection that the relay has already hung up on gives way before any other, even if its caller is still sending and may miss the `error` line.
-- One that gives way with `busy` may not get the answers to its last requests.
+- A connection that the relay has already hung up on gives way before any other, even if its caller is still sending and may miss the `error` line. One that gives way with `busy` may not get the answers to its last requests.
 - When memory is nearly full, a caller that has stopped inside a `data` message may be sent `busy`, and its session survives.
-- A connection that's ended partway through a write to it is reset, with no `error` line.
-- So is one whose download has stalled for 60 s, whatever it sends, and its session survives. Reading a kilobyte a second can count as stalled.
+- A connection that's ended partway through a write to it is reset, with no `error` line. So is one whose download has stalled for 60 s, whatever it sends, and its session survives. Reading a kilobyte a second can count as stalled.
 - The memory check at startup counts all of `--memory-mib`, but only the sessions that fit.
 - A stream can carry 2^55 bytes, where its limit stops rising.
 - A client's outage runs from when it notices the break until it gets `resumed`. A first connection that's accepted and then breaks starts one too.
@@ -45,10 +40,7 @@
 - An invitation that isn't one word of visible ASCII is a bad command line. The relay judges any other.
 - A client never prints a line of the relay's that it can't read, since a token may be in it.
 - A client that fails doesn't wait to write out the bytes that it still holds.
-- The wait for a service after `abandoned` or `expired` also follows `unknown_token`, if the client has queued all that it got. That's what an end finds if it was away at a `quit`. What the service sends meanwhile is dropped.
 - If the other end is gone, and my service won't read its last bytes until it has written more than the pipe holds, my client waits for the service, and the session doesn't expire. Nobody's bytes are dropped to end that wait.
-- A client that has seen `done` says `bye` and not `quit`, even after a signal.
 - A signal that was ignored when a client started, as under `nohup`, stays ignored.
-- A stream to a service counts as written out whole once the service's machine has taken every byte.
 - A service that has closed cleanly hasn't failed, however long the rest takes, and even if its machine then resets the connection. It has failed if it resets before closing, or can't take bytes that are sent to it later. A reset within 10 s of its machine taking the last bytes counts as that, since a close with bytes unread causes one. The client notices a reset that follows a close when it next has bytes or an end to pass on.
 - A client reads about 16 MiB of an answer ahead of the relay. If a service closes while more than that is held up, its machine may give up on the rest after some minutes, as over plain TCP. That's a reset before the close.
